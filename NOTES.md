@@ -1,0 +1,25 @@
+# Notes
+
+## Open questions
+SPEC.md is a short brief, so these were decided here. The crèche should confirm them.
+
+1. **Does a child count during a feeding visit?** Here they don't: they're in their mother's care
+   until the visit ends. The mother never counts as a carer. If the child should still count, leave
+   the visit out of the log.
+2. **How do ratios combine in a room of mixed ages?** Here each child takes their share of a carer,
+   and the total is rounded up.
+3. **What if an arrival or a move went unrecorded?** The brief keeps a range only for a departure.
+   Here a log that shows such a hole is refused, with the line to mend, since guessing the room
+   could hide a shortfall, or count someone in two rooms.
+4. **Is there a grace period, or a least number of carers in a room?** Here there's neither. One
+   minute below the ratio is a shortfall, and a room with no children needs nobody.
+
+## Rules that must always hold
+1. No child or carer is counted in two rooms at once.
+2. A missing pickup is always flagged and never assumed. The child may still be in their room until
+   a later line says otherwise, even after every carer has gone home.
+3. A carer is called spare only if their own room would still meet its ratio without them, whatever
+   happened in the gaps in the log.
+4. A shortfall is called definite only if the room was short whatever happened in those gaps.
+5. Every minute in which a room was short, or may have been, is in a listed shortfall.
+6. No line is skipped. If one can't be understood, or contradicts another, there's no report.
