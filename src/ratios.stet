@@ -1,0 +1,99 @@
+// The staffing rule: how many carers a room needs for the children in it, and whether it has them.
+//
+// A child whose ratio is 3 per carer takes a third of a carer. To keep such fractions exact, one
+// carer is split into `whole` parts, and each child takes a whole number of them.
+
+pub type Parts = Int where 1 <= it <= 0xffff_ffff
+pub data Rule { whole: Parts }
+pub type Role = carer | child(Parts)
+
+// Someone who is in a room, or who may be, if `is_certain` is false.
+pub data Occupant { person: Size, role: Role, is_certain: Bool }
+
+// A number that the log only pins down to a range.
+pub data Range { least: Int, most: Int }
+
+pub data Staffing { children: Range, carers: Range, needed: Range }
+
+// Whether a room meets its ratio, may be short of carers, or is definitely short.
+pub type Verdict = met | possible | definite
+
+pub fn Occupant.is_carer(self) -> Bool { @role is :carer }
+
+fn Occupant.share(self) -> Int {
+  if @role is :child(parts) { parts } else { 0 }
+}
+
+// The rule in the crèche's own terms, which the claims below are held to.
+spec fn are_enough(rule: Rule, carers: Int, present: [Occupant]) -> Bool {
+  total_share(present) <= carers * rule.whole
+}
+
+spec fn total_share(present: [Occupant]) -> Int {
+  present.sum(one => if one.role is :child(parts) { parts } else { 0 })
+}
+
+spec fn carers_among(present: [Occupant]) -> Int { present.count(one => one.role is :carer) }
+
+// Who was really in the room, if `stayed` holds those who were there despite a gap in the log.
+spec fn really_present(occupants: [Occupant], stayed: Set<Size>) -> [Occupant] {
+  occupants.filter(one => one.is_certain or stayed.has(one.person))
+}
+
+fn carers_needed(rule: Rule, present: [Occupant]) -> Int {
+  claim result >= 0 and are_enough(rule, result, present)
+  claim not are_enough(rule, result - 1, present)
+
+  present.sum(one => one.share()).ceil_div(rule.whole)
+}
+
+pub fn staffing(rule: Rule, occupants: [Occupant]) -> Staffing {
+  certain = occupants.filter(one => one.is_certain)
+  Staffing {
+    children: Range {
+      least: certain.count(one => not one.is_carer()),
+      most: occupants.count(one => not one.is_carer()),
+    },
+    carers: Range {
+      least: certain.count(one => one.is_carer()),
+      most: occupants.count(one => one.is_carer()),
+    },
+    needed: Range { least: carers_needed(rule, certain), most: carers_needed(rule, occupants) },
+  }
+}
+
+pub fn Staffing.verdict(self) -> Verdict {
+  if @carers.most < @needed.least {
+    :definite
+  } else if @carers.least < @needed.most {
+    :possible
+  } else {
+    :met
+  }
+}
+
+proof fn truth_is_in_range(occupants: [Occupant], stayed: Set<Size>) {
+  spec certain = occupants.filter(one => one.is_certain)
+  spec present = really_present(occupants, stayed)
+  claim total_share(certain) <= total_share(present) <= total_share(occupants)
+  claim carers_among(certain) <= carers_among(present) <= carers_among(occupants)
+}
+
+// Whoever stayed, a room that's called definitely short was short, and one that passes wasn't.
+pub proof fn verdict_holds_whoever_stayed(rule: Rule, occupants: [Occupant], stayed: Set<Size>) {
+  spec present = really_present(occupants, stayed)
+  spec verdict = staffing(rule, occupants).verdict()
+  claim if verdict is :definite { not are_enough(rule, carers_among(present), present) }
+  claim if verdict is :met { are_enough(rule, carers_among(present), present) }
+
+  truth_is_in_range(occupants, stayed)
+}
+
+// A shortfall is only called possible if the log leaves it open: the room was short if just the
+// doubtful children stayed, and wasn't if just the doubtful carers did.
+pub proof fn possible_means_either_way(rule: Rule, occupants: [Occupant]) {
+  spec certain = occupants.filter(one => one.is_certain)
+  claim (staffing(rule, occupants).verdict() is :possible)
+    == (not are_enough(rule, carers_among(certain), occupants)
+      and are_enough(rule, carers_among(occupants), certain))
+}

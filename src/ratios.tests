@@ -1,0 +1,45 @@
+// A baby's ratio is 3 per carer, and a toddler's is 5.
+const rule = Rule { whole: 15 }
+const baby: Role = :child(5)
+const toddler: Role = :child(3)
+
+fn certain(count: Size, role: Role) -> List<Occupant> {
+  List.filled_by(count, person => Occupant { person, role, is_certain: true })
+}
+
+fn doubtful(count: Size, role: Role) -> List<Occupant> {
+  List.filled_by(count, person => Occupant { person, role, is_certain: false })
+}
+
+fn verdict_of(occupants: [Occupant]) -> Verdict { staffing(rule, occupants).verdict() }
+
+test "a room with no children needs nobody" {
+  expect carers_needed(rule, []) == 0
+  expect verdict_of([]) == :met
+}
+
+test "a room exactly at its ratio meets it, and one more child is a shortfall" {
+  expect verdict_of(certain(3, baby) + certain(1, :carer)) == :met
+  expect verdict_of(certain(4, baby) + certain(1, :carer)) == :definite
+}
+
+test "children of mixed ages each take their share of a carer" {
+  expect carers_needed(rule, certain(1, baby) + certain(3, toddler)) == 1
+  expect carers_needed(rule, certain(2, baby) + certain(2, toddler)) == 2
+}
+
+test "a doubtful child or carer makes a shortfall possible, but never definite" {
+  expect verdict_of(certain(3, baby) + doubtful(1, baby) + certain(1, :carer)) == :possible
+  expect verdict_of(certain(3, baby) + doubtful(1, :carer)) == :possible
+  expect verdict_of(doubtful(1, baby)) == :possible
+}
+
+test "a shortfall is definite if the doubtful carers wouldn't have been enough" {
+  expect staffing(rule, certain(4, baby) + doubtful(3, baby) + doubtful(1, :carer)) == Staffing {
+    children: Range { least: 4, most: 7 },
+    carers: Range { least: 0, most: 1 },
+    needed: Range { least: 2, most: 3 },
+  }
+
+  expect verdict_of(certain(4, baby) + doubtful(1, :carer)) == :definite
+}
