@@ -1,0 +1,25 @@
+// Times of day, counted in minutes since midnight.
+
+pub const minutes_in_day = 24 * 60
+
+pub type Minute = Int where 0 <= it < minutes_in_day
+
+// Reads a time on the 24-hour clock, such as 07:30, 7:30 or 7.30.
+pub fn parse(text: Str) -> Minute? {
+  (hour_digits, rest) = if text.has('.') { text.cut('.') } else { text.cut(':') }
+  minute_digits = try rest
+  if hour_digits.size > 2 or minute_digits.size != 2 { return none }
+  hour = try hour_digits.parse_digits(10)
+  minute = try minute_digits.parse_digits(10)
+  if hour >= 24 or minute >= 60 { return none }
+  Minute.of(hour * 60 + minute)
+}
+
+// The end of the day is shown as 24:00.
+pub fn format(minute: Int) -> Text { "{(minute / 60).zero_pad(2)}:{(minute % 60).zero_pad(2)}" }
+
+expect parse("7.30") == 450 and parse("7:30") == 450 and parse("23:59") == 1439
+expect parse(each("24:00", "07:60", "7:3", "007:30", "730", ":30", "-1:30", "7:30pm", "")) is none
+expect format(450) == "07:30" and format(minutes_in_day) == "24:00"
+
+test "a time reads back as it's shown" (minute: Minute) { expect parse(format(minute)) == minute }

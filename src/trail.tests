@@ -1,0 +1,67 @@
+// Entries are ten minutes apart, from minute 10.
+fn entries_of(actions: [Action]) -> List<Entry> {
+  List.filled_by(actions.size, at => Entry {
+    time: 10 * (at + 1),
+    action: actions[at],
+    line: at + 1,
+  })
+}
+
+fn gaps_of(actions: [Action]) -> List<Gap?> { follow(entries_of(actions)).map(step => step.gap) }
+
+test "a complete day has no gaps, and each entry takes effect in its own minute" {
+  steps = follow(entries_of([:arrive(0), :move(1), :step_out, :come_back(none), :depart]))
+  expect steps.all(step => step.gap is none)
+  expect whereabouts(steps, each(0, 9, 30, 39, 50, 1439)) == :in_no_room
+  expect whereabouts(steps, each(10, 19)) == :inside(0)
+  expect whereabouts(steps, each(20, 29, 40, 49)) == :inside(1)
+}
+
+test "someone may come back to another room" {
+  steps = follow(entries_of([:arrive(0), :step_out, :come_back(1), :depart]))
+  expect whereabouts(steps, 30) == :inside(1)
+}
+
+test "with no departure, the doubt runs from the last sighting to the end of the day" {
+  steps = follow(entries_of([:arrive(0), :seen(0)]))
+  expect whereabouts(steps, each(10, 20)) == :inside(0)
+  expect whereabouts(steps, each(21, 1439)) == :perhaps(0)
+}
+
+test "being found gone ends the doubt, but the departure is still missing" {
+  steps = follow(entries_of([:arrive(0), :found_gone]))
+  expect steps[0].gap == :departure
+  expect whereabouts(steps, 19) == :perhaps(0) and whereabouts(steps, 20) == :in_no_room
+}
+
+test "a second arrival leaves a range in the first room only" {
+  steps = follow(entries_of([:arrive(0), :arrive(1), :depart]))
+  expect steps[0].gap == :departure
+  expect whereabouts(steps, 19) == :perhaps(0) and whereabouts(steps, 20) == :inside(1)
+}
+
+test "either end of stepping out may be missing" {
+  expect gaps_of([:arrive(0), :come_back(none), :depart])[0] == :step_out
+  expect gaps_of([:arrive(0), :step_out, each(:depart, :step_out, :seen(0), :move(1))])[1]
+    == :come_back
+  expect gaps_of([:arrive(0), :step_out])[1] == :departure
+
+  steps = follow(entries_of([:arrive(0), :step_out, :depart]))
+  expect whereabouts(steps, 20) == :in_no_room and whereabouts(steps, 21) == :perhaps(0)
+}
+
+test "an entry that needs an unrecorded way into a room is refused" {
+  action: Action = each(:move(1), :seen(0), :step_out, :come_back(0), :depart, :found_gone)
+  expect gaps_of([action]) fails Conflict { reason: :not_arrived, .. }
+  expect gaps_of([:arrive(0), :depart, action]) fails Conflict { reason: :not_arrived, .. }
+  expect gaps_of([:arrive(0), :seen(1)]) fails Conflict { reason: :missing_move(0), .. }
+  expect gaps_of([:arrive(0), :move(0)]) fails Conflict { reason: :already_there(0), .. }
+}
+
+test "nobody arrives in two rooms in one minute" {
+  first = Entry { time: 10, action: :arrive(0), line: 1 }
+  expect follow([first, Entry { time: 10, action: :arrive(1), line: 2 }]) fails Conflict {
+    reason: :same_minute,
+    ..,
+  }
+}
