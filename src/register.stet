@@ -1,0 +1,122 @@
+// Reads the register: the crèche's rooms, ratios, carers and children.
+import time
+import unicode
+import ./ratios { Parts }
+import ./trail { Room }
+import ./typed { Problem, mistake }
+
+// The ratio of the children who are under an age, and too old for any younger band.
+data Band { under_months: Int, per_carer: Parts }
+
+// A carer has no date of birth.
+pub data Member { name: Text, born: time.Date? }
+
+pub type Register {
+  pub readonly rooms: List<Text> = [],
+  pub readonly members: List<Member> = [],
+  pub readonly rule: ratios.Rule = ratios.Rule { whole: 1 },
+  bands: List<Band> = [],
+  room_by_key: Map<Text, Room> = Map(),
+  member_by_key: Map<Text, Size> = Map(),
+}
+
+pub fn parse(text: Str) -> Register {
+  var register = Register {}, problems = List<Problem>()
+  for line in typed.lines(text) {
+    register.add_line(line.text) catch e {
+      problems.push(Problem { line: line.number, message: e.message })
+    }
+  }
+
+  typed.refuse_any(problems)
+  register
+}
+
+fn Register.add_line(edit self, text: Str) {
+  (head, value) = typed.split(text)
+  lower_head = head.lower_ascii()
+  match lower_head.words().list()[..] {
+    ["room"] | ["rooms"] => for name in typed.names(value) { @add_room(name) }
+    ["carer"] | ["carers"] => for name in typed.names(value) { @add_member(name, none) }
+    ["child", "born", date] => for name in typed.names(value) {
+      @add_member(name, typed.date(date))
+    }
+    ["ratio", "under", age, unit] => @add_band(parse_months(age, unit), parse_ratio(value))
+    else =>
+      fail mistake("expected rooms, carers, child born DATE or ratio under AGE before the colon")
+  }
+}
+
+fn parse_months(age: Str, unit: Str) -> Int {
+  months_in_unit = match unit {
+    "month" | "months" => 1
+    "year" | "years" => 12
+    else => fail mistake("an age is in months or years")
+  }
+
+  months = age.to_int().map(count => count.checked_mul(months_in_unit)) else none
+  if months is some(count) and count > 0 { return count }
+  fail mistake("expected an age such as 18 months or 3 years")
+}
+
+fn parse_ratio(text: Str) -> Parts {
+  if text.lower_ascii().strip_suffix(" per carer") is some(digits)
+      and digits.to_int() is some(count) {
+    if Parts.of(count) is some(per_carer) { return per_carer }
+  }
+
+  fail mistake("expected a ratio such as 3 per carer")
+}
+
+fn Register.add_room(edit self, name: Str) {
+  key = unicode.name_key(name)
+  if @room_by_key.has(key) { fail mistake("there's already a room called {name}") }
+  @room_by_key[key] = @rooms.size
+  @rooms.push(name)
+}
+
+fn Register.add_member(edit self, name: Str, born: time.Date?) {
+  key = unicode.name_key(name)
+  if @member_by_key.has(key) {
+    fail mistake("there's already someone called {name}, so add an initial to tell them apart")
+  }
+
+  @member_by_key[key] = @members.size
+  @members.push(Member { name, born })
+}
+
+fn Register.add_band(edit self, under_months: Int, per_carer: Parts) {
+  if @bands.any(band => band.under_months == under_months) {
+    fail mistake("there's already a ratio for that age")
+  }
+
+  // A carer's parts have to divide evenly among the children of every band.
+  multiple = i128(@rule.whole / @rule.whole.gcd(per_carer)) * per_carer
+  @rule.whole = Parts.of(multiple) else fail mistake("the ratios are too large to add up exactly")
+  @bands.push(Band { under_months, per_carer })
+}
+
+pub fn Register.find_room(self, name: Str) -> Room {
+  @room_by_key.get(unicode.name_key(name))
+    else fail mistake("the register has no room called {name}")
+}
+
+// Returns a position in `members`.
+pub fn Register.find_member(self, name: Str) -> Size {
+  @member_by_key.get(unicode.name_key(name))
+    else fail mistake("the register has nobody called {name}")
+}
+
+// A child moves up to the next band on the day that they reach its age.
+pub fn Register.role_on(self, member: Member, date: time.Date) -> ratios.Role {
+  born = member.born else return :carer
+  if born > date {
+    fail mistake("the register says that {member.name} isn't born until {born}")
+  }
+
+  months = born.months_until(date)
+  bands = @bands.filter(band => months < band.under_months)
+  band = bands.min_by(each => each.under_months)
+    else fail mistake("no ratio covers {member.name}, who is {months.with_noun("month")} old")
+  :child(@rule.whole / band.per_carer)
+}

@@ -1,0 +1,72 @@
+const text = """
+  Rooms: Babies, Big  Room   # Case and spacing don't matter.
+  ratio under 3 years: 6 per carer
+  ratio under 12 months: 4 per carer
+  carers: Malar, தேவி, ශ්‍රියා
+  child born 2026-01-31: Kavin S, Kayal
+  """
+
+fn role_of(name: Str, date: Str) -> ratios.Role {
+  register = parse(text)
+  register.role_on(register.members[register.find_member(name)], typed.date(date))
+}
+
+fn problems_in(lines: Str) -> List<Text> {
+  _ = parse(lines) catch e {
+    return e.all.map(problem => "{problem.line else 0}: {problem.message}")
+  }
+
+  []
+}
+
+test "names are found whatever their case, and kept as they were typed" {
+  register = parse(text)
+  expect register.find_room("big room") == 1 and register.rooms[1] == "Big Room"
+  expect register.find_member("KAVIN s") == 3 and register.find_member("தேவி") == 1
+  expect register.members[2].name == "ශ්‍රියා"
+  expect register.find_member("Kavin") fails typed.Mistake { .. }
+}
+
+test "a child changes band on their birthday, whatever order the bands are in" {
+  expect parse(text).rule.whole == 12
+  expect role_of("Malar", "2027-01-30") == :carer
+  expect role_of("Kayal", each("2026-01-31", "2027-01-30")) == :child(3)
+  expect role_of("Kayal", each("2027-01-31", "2029-01-30")) == :child(2)
+}
+
+test "a child who fits no band is refused" {
+  expect role_of("Kayal", each("2026-01-30", "2029-01-31", "9999-12-31")) fails typed.Mistake { .. }
+}
+
+test "every bad line is reported" {
+  expect problems_in("""
+    rooms: A, a
+    carers: Malar,
+    carer: Devi
+    child born 2026-01-01: devi
+    child born 2026-02-30: Nila
+    ratio under 1 year: 3 per carer
+    ratio under 12 months: 4 per carer
+    ratio under 2 weeks: 1 per carer
+    ratio under 0 years: 1 per carer
+    ratio under 9223372036854775807 years: 1 per carer
+    ratio under 2 years: 0 per carer
+    ratio under 2 years: 4294967294 per carer
+    cook: Rani
+    Rani
+    """)
+    == [
+      "1: there's already a room called a",
+      "2: a name is missing",
+      "4: there's already someone called devi, so add an initial to tell them apart",
+      "5: \"2026-02-30\" isn't a date such as 2027-01-31",
+      "7: there's already a ratio for that age",
+      "8: an age is in months or years",
+      "9: expected an age such as 18 months or 3 years",
+      "10: expected an age such as 18 months or 3 years",
+      "11: expected a ratio such as 3 per carer",
+      "12: the ratios are too large to add up exactly",
+      "13: expected rooms, carers, child born DATE or ratio under AGE before the colon",
+      "14: a colon is missing",
+    ]
+}

@@ -1,0 +1,58 @@
+// What the register and the log share: lines of the form `some words: a value`, and lists of names.
+import printf
+import time
+import unicode
+
+// Something wrong with a line, before it's known which line.
+pub data Mistake { message: Text }
+
+pub data Problem { line: Size?, message: Text }
+
+// Everything that's wrong with a file, so that it can all be mended at once.
+pub data Problems { all: List<Problem> }
+
+// `text` has no comment, and single spaces between its words.
+pub data Line { number: Size, text: Text }
+
+pub fn mistake(message: Str) -> Mistake { Mistake { message } }
+
+// Returns the lines that aren't blank. A comment runs from # to the end of its line.
+pub fn lines(text: Str) -> List<Line> {
+  var found = List<Line>()
+  for at, line in text.lines() {
+    // A lone CR would hide a line in the comment before it.
+    for piece in line.split('\r') {
+      words = unicode.words(piece.cut('#').0).join(" ")
+      if words.is_empty() { continue }
+      found.push(Line { number: at + 1, text: printf.replace_control_chars(words) })
+    }
+  }
+
+  found
+}
+
+// Splits `some words: a value` into the words and the value.
+pub fn split(text: Str) -> (Str, Str) {
+  (head, some(value)) = text.cut(':') else fail mistake("a colon is missing")
+  (head.trim(), value.trim())
+}
+
+pub fn names(list: Str) -> List<Str> {
+  found = list.split(',').map(name => name.trim())
+  if found.any(name => name.is_empty()) { fail mistake("a name is missing") }
+  found
+}
+
+pub fn date(text: Str) -> time.Date {
+  time.Date.read(text) else fail mistake("\"{text}\" isn't a date such as 2027-01-31")
+}
+
+// Fails if there are any problems, and lists them in the order of their lines.
+pub fn refuse_any(problems: [Problem]) {
+  if not problems.is_empty() {
+    fail Problems { all: problems.sorted_by(problem => problem.line else 0) }
+  }
+}
+
+expect lines("\u{feff}a \t b # c\r\n\n # d\re").map(line => (line.number, line.text))
+  == [(1, "a b"), (3, "e")]
