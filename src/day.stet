@@ -1,0 +1,55 @@
+// A rebuilt day, which can say who was in any room at any minute.
+import time
+import ./clock { Minute }
+import ./ratios { Occupant }
+import ./trail { Room }
+
+pub data Person { name: Text, role: ratios.Role, steps: List<trail.Step> }
+
+// `people` holds those whom the log mentions, in the register's order.
+pub data Day { date: time.Date, rooms: List<Text>, rule: ratios.Rule, people: List<Person> }
+
+pub fn Person.is_carer(self) -> Bool { @role is :carer }
+
+// Everyone who was in the room, or may have been. All counts and lists of names start from here.
+pub fn Day.occupants(self, room: Room, minute: Minute) -> List<Occupant> {
+  claim every one in result {
+    one.person < @people.size and one == @occupant(one.person, room, minute)
+  }
+
+  claim every person in 0..@people.size {
+    if @occupant(person, room, minute) is some(one) { result.has(one) }
+  }
+
+  // Nobody is counted twice in one room.
+  claim every i in 0..result.size {
+    every j in 0..i { result[j].person < result[i].person }
+  }
+
+  var found = List<Occupant>()
+  for person in 0..@people.size {
+    if @occupant(person, room, minute) is some(one) { found.push(one) }
+  }
+
+  found
+}
+
+fn Day.occupant(self, person: Size, room: Room, minute: Minute) -> Occupant? {
+  require person < @people.size
+
+  role = @people[person].role
+  match trail.whereabouts(@people[person].steps, minute) {
+    :inside(place) if place == room => Occupant { person, role, is_certain: true }
+    :perhaps(place) if place == room => Occupant { person, role, is_certain: false }
+    else => none
+  }
+}
+
+// This covers those in doubt too: nobody is even a possibility in two rooms.
+pub proof fn nobody_is_in_two_rooms(day: Day, room: Room, other: Room, minute: Minute) {
+  require room != other
+
+  claim every here in day.occupants(room, minute) {
+    every there in day.occupants(other, minute) { here.person != there.person }
+  }
+}

@@ -1,0 +1,90 @@
+import ./sample { day_of }
+
+// Those who may not be there have a question mark.
+fn names_in(rebuilt: Day, room: Room, at: Str) -> Text {
+  minute = clock.parse(at) else panic("the test gives a time")
+  rebuilt.occupants(room, minute)
+    .map(one => rebuilt.people[one.person].name + if one.is_certain { "" } else { "?" })
+    .join(" ")
+}
+
+fn problems_in(entries: Str) -> List<Text> {
+  _ = day_of(entries) catch e {
+    return e.all.map(problem => "{problem.line else 0}: {problem.message}")
+  }
+
+  []
+}
+
+test "lines may be typed in any order of time" {
+  rebuilt = day_of("""
+    12:00 pickup: Kavin
+    16:00 leave: Malar
+    7.00 Arrive babies: malar, Kavin, Nila
+    09:00 feed: Kavin
+    09:20 fed: Kavin
+    10:00 break: Malar
+    10:15 back Garden: Malar
+    """)
+  expect names_in(rebuilt, 0, "06:59") == ""
+  expect names_in(rebuilt, 0, "07:00") == "Malar Kavin Nila"
+  expect names_in(rebuilt, 0, "09:00") == "Malar Nila?"
+  expect names_in(rebuilt, 0, "10:15") == "Kavin Nila?"
+  expect names_in(rebuilt, 2, "10:15") == "Malar"
+  expect names_in(rebuilt, 0, "23:59") == "Nila?"
+}
+
+test "entries in one minute keep their order" {
+  rebuilt = day_of("07:00 arrive Babies: Malar\n07:00 move Garden: Malar")
+  expect names_in(rebuilt, 0, "07:00") == "" and names_in(rebuilt, 2, "07:00") == "Malar"
+}
+
+test "every line that can't be read is reported" {
+  expect problems_in("""
+    7am arrive Babies: Kavin
+    07:00 arrive Babies Kavin
+    07:00 came Babies: Kavin
+    07:00 arrive: Kavin
+    07:00 arrive Kitchen: Kavin
+    07:00 arrive Babies: Kevin
+    07:00 arrive Babies:
+    08:00 pickup Babies: Kavin
+    08:00 pickup: Malar
+    08:00 break: Kavin
+    date: 2027-01-06
+    """)
+    == [
+      "1: \"7am\" isn't a time such as 07:30 or 14:05",
+      "2: a colon is missing",
+      "3: \"came\" isn't one of arrive, move, seen, gone, break, back, leave, feed, fed, pickup",
+      "4: arrive needs a room before the colon",
+      "5: the register has no room called Kitchen",
+      "6: the register has nobody called Kevin",
+      "7: a name is missing",
+      "8: pickup takes no room",
+      "9: pickup is for children, and Malar is a carer",
+      "10: break is for carers, and Kavin is a child",
+      "12: a log covers one day, and this one already has a date",
+    ]
+}
+
+test "each person's first contradiction is reported" {
+  expect problems_in("""
+    07:00 arrive Babies: Kavin, Nila, Amal, Ravi, Ravi
+    1:30 pickup: Kavin
+    09:00 seen Garden: Nila
+    09:00 move Babies: Amal
+    09:00 arrive Garden: Vimal
+    """)
+    == [
+      "1: Ravi has two entries at 07:00 that don't fit together in this order",
+      "2: Kavin isn't at the crèche at 01:30: is an arrival missing, or a time wrong?",
+      "3: the log has Nila in Babies at 09:00: is a move missing?",
+      "4: Amal's room is already Babies at 09:00: is an earlier move missing?",
+      "5: no ratio covers Vimal, who is 79 months old",
+    ]
+}
+
+test "a log needs a date" {
+  expect rebuild(register.parse(sample.register_text), "") fails typed.Problems { .. }
+}

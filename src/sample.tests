@@ -1,0 +1,19 @@
+// A small crèche for the tests.
+import ./day { Day }
+import ./logbook
+import ./register
+
+pub const register_text = """
+  rooms: Babies, Toddlers, Garden
+  ratio under 12 months: 2 per carer
+  ratio under 5 years: 3 per carer
+  carers: Malar, Devi, Rani
+  child born 2026-06-01: Kavin, Nila, Amal
+  child born 2024-06-01: Ravi, Sita, Tharu, Uma
+  child born 2020-06-01: Vimal
+  """
+
+// The date goes last, so that the entries' lines are numbered from 1.
+pub fn day_of(entries: Str) -> Day {
+  logbook.rebuild(register.parse(register_text), "{entries}\ndate: 2027-01-07")
+}
