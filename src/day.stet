@@ -11,6 +11,16 @@ pub data Day { date: time.Date, rooms: List<Text>, rule: ratios.Rule, people: Li
 
 pub fn Person.is_carer(self) -> Bool { @role is :carer }
 
+// What the same events are called for a carer and for a child.
+pub table Words | outing: Str     | departure: Str | departed: Str {
+  carer         | "break"         | "departure"    | "went off duty"
+  child         | "feeding visit" | "pickup"       | "picked up"
+}
+
+pub fn Person.words(self) -> Words {
+  if @is_carer() { :carer } else { :child }
+}
+
 // Everyone who was in the room, or may have been. All counts and lists of names start from here.
 pub fn Day.occupants(self, room: Room, minute: Minute) -> List<Occupant> {
   claim every one in result {

@@ -1,0 +1,74 @@
+// Who came into a room or left it at a given minute, and how to say so.
+import ./clock { Minute }
+import ./day { Day, Person }
+import ./trail { Room, Step }
+
+pub type Presence = absent | doubtful | certain
+
+pub data Change { person: Size, before: Presence, after: Presence }
+
+fn presence(person: Person, room: Room, minute: Minute) -> Presence {
+  match trail.whereabouts(person.steps, minute) {
+    :inside(place) if place == room => :certain
+    :perhaps(place) if place == room => :doubtful
+    else => :absent
+  }
+}
+
+pub fn at(today: Day, room: Room, minute: Minute) -> List<Change> {
+  var found = List<Change>()
+  for index, person in today.people {
+    before: Presence = if minute == 0 { :absent } else { presence(person, room, minute - 1) }
+    after = presence(person, room, minute)
+    if before != after { found.push(Change { person: index, before, after }) }
+  }
+
+  found
+}
+
+// Returns a phrase for each thing that happened, such as "Kavin, Nila arrived (line 4)".
+pub fn describe(today: Day, room: Room, minute: Minute, changes: [Change]) -> List<Text> {
+  var names_by_event = Map<Text, List<Str>>()
+  for change in changes {
+    person = today.people[change.person]
+    names_by_event.get_or_insert(event(today, person, room, minute), []).push(person.name)
+  }
+
+  names_by_event.map((what, names) => "{names.join(", ")} {what}")
+}
+
+fn event(today: Day, person: Person, room: Room, minute: Minute) -> Text {
+  steps = person.steps.filter(step => step.entry.time == minute)
+  if not steps.is_empty() {
+    return steps
+      .map(step => "{recorded(today, person, room, step)} (line {step.entry.line})")
+      .join(" and ")
+  }
+
+  last = person.steps.last_where(step => step.entry.time < minute)
+    else panic("a change comes from an entry, or from the gap after one")
+  unrecorded(person, last)
+}
+
+fn recorded(today: Day, person: Person, room: Room, step: Step) -> Text {
+  place = today.rooms[step.room]
+  is_here = step.room == room
+  outing = person.words().outing
+  match step.entry.action {
+    :arrive(_) => if is_here { "arrived" } else { "arrived in {place}" }
+    :move(_) => if is_here { "moved in" } else { "moved to {place}" }
+    :seen(_) => if is_here { "seen here" } else { "seen in {place}" }
+    :step_out => "went out for a {outing}"
+    :come_back(_) => if is_here { "came back from a {outing}" } else { "came back to {place}" }
+    :depart => person.words().departed
+    :found_gone => "found gone"
+  }
+}
+
+fn unrecorded(person: Person, step: Step) -> Text {
+  words = person.words()
+  after = "recorded after line {step.entry.line}"
+  if step.entry.action is :step_out { return "may have come back (no return {after})" }
+  if step.gap == :step_out { return "may have gone out (no {words.outing} {after})" }
+  "may have left (no {words.departure} {after})"
+}

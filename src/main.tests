@@ -1,0 +1,63 @@
+// These tests run the real main on a simulated machine.
+import server/scenarios { CommandResult, run_command, write_file }
+import ./sample
+
+const good_log = """
+  date: 2027-01-07
+  07:00 arrive Babies: Malar, Kavin
+  12:00 pickup: Kavin
+  12:00 leave: Malar
+  """
+
+fn with_tool(scene: fn()) {
+  scenarios.run(
+    main,
+    autostart: false,
+    files: [("creche", sample.register_text), ("good", good_log)],
+    scene,
+  )
+}
+
+fn refusal(message: Str) -> CommandResult { CommandResult { exit_code: 2, stderr: message } }
+
+test "a day with nothing wrong" with scenarios {
+  with_tool(() => {
+    expect run_command("creche good") == CommandResult {
+      stdout: """
+        Carers and children on 2027-01-07
+
+        ROOM BY ROOM
+
+        Babies
+          from   children  carers  needed  short?  what changed
+          07:00  1         1       1               Malar, Kavin arrived (line 2)
+          12:00  0         0       0               Malar went off duty (line 4)
+                                                   Kavin picked up (line 3)
+
+        Toddlers: nobody was recorded here.
+
+        Garden: nobody was recorded here.
+
+        """,
+    }
+  })
+}
+
+test "bad input gets no report, and each message names its file and line" with scenarios {
+  with_tool(() => {
+    write_file("bad", "07:00 arrive Babies: Kevin\nrooms: A")
+    write_file("undated", "")
+    expect run_command("creche bad") == refusal("""
+      bad:1: the register has nobody called Kevin
+      bad:2: "rooms:" isn't a time such as 07:30 or 14:05
+
+      """)
+    expect run_command("bad good") == refusal(
+      "bad:1: expected rooms, carers, child born DATE or ratio under AGE before the colon\n"
+    )
+    expect run_command("creche undated")
+      == refusal("undated: the log needs a line such as date: 2027-01-31\n")
+    expect run_command("creche absent") == refusal("carers: absent: no such file or folder\n")
+    expect run_command("creche").exit_code == 2
+  })
+}

@@ -1,0 +1,34 @@
+import ./sample { day_of }
+
+test "a room's table has a row for each change, and says what it was" {
+  today = day_of("""
+    07:00 arrive Babies: Malar, Kavin, Nila
+    08:00 arrive Babies: Amal
+    08:30 feed: Amal
+    08:50 fed Toddlers: Amal
+    09:00 move Babies: Amal
+    09:00 pickup: Nila
+    10:00 break: Malar
+    11:00 move Toddlers: Malar
+    12:00 pickup: Kavin
+    13:00 gone: Amal
+    """)
+  expect room_section(today, 0) == """
+
+    Babies
+      from   children  carers  needed  short?  what changed
+      07:00  2         1       1               Malar, Kavin, Nila arrived (line 1)
+      08:00  3         1       2       YES     Amal arrived (line 2)
+      08:30  2         1       1               Amal went out for a feeding visit (line 3)
+      09:00  2         1       1               Nila picked up (line 6)
+                                               Amal moved in (line 5)
+      09:01  1-2       1       1               Amal may have left (no pickup recorded after line 5)
+      10:00  1-2       0       1       YES     Malar went out for a break (line 7)
+      10:01  1-2       0-1     1       maybe   Malar may have come back (no return recorded after line 7)
+      11:00  1-2       0       1       YES     Malar moved to Toddlers (line 8)
+      12:00  0-1       0       0-1     maybe   Kavin picked up (line 9)
+      13:00  0         0       0               Amal found gone (line 10)
+
+    """
+  expect room_section(today, 2) == "\nGarden: nobody was recorded here.\n"
+}
