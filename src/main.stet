@@ -5,6 +5,7 @@ import cli
 import io
 import printf
 import ./day { Day }
+import ./findings
 import ./logbook
 import ./register
 import ./report
@@ -21,6 +22,7 @@ Options is cli.Cli { register_file as "REGISTER", log_file as "LOG" }
 // A file that can't be read or has mistakes, with a line for each.
 data BadInput { messages: List<Text> }
 
+const findings_code: u8 = 1
 const bad_input_code: u8 = 2
 const lost_output_code: u8 = 3
 
@@ -52,10 +54,11 @@ fn main() -> u8 {
     return bad_input_code
   }
 
-  text = report.whole_day(today)
+  found = findings.of(today)
+  text = report.whole_day(today, found)
   io.with_stdout(add => add(text)) catch e {
     return io.report(lost_output_code, "carers: the report is incomplete: {e}")
   }
 
-  0
+  if found.is_empty() { 0 } else { findings_code }
 }

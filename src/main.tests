@@ -25,6 +25,7 @@ test "a day with nothing wrong" with scenarios {
     expect run_command("creche good") == CommandResult {
       stdout: """
         Carers and children on 2027-01-07
+        0 missing pickups, 0 other missing records
 
         ROOM BY ROOM
 
@@ -59,5 +60,41 @@ test "bad input gets no report, and each message names its file and line" with s
       == refusal("undated: the log needs a line such as date: 2027-01-31\n")
     expect run_command("creche absent") == refusal("carers: absent: no such file or folder\n")
     expect run_command("creche").exit_code == 2
+  })
+}
+
+test "missing records are flagged, with pickups first" with scenarios {
+  with_tool(() => {
+    write_file(
+      "log",
+      """
+        date: 2027-01-07
+        07:00 arrive Babies: Malar, Devi, Rani, Kavin, Nila, Amal
+        08:00 feed: Nila
+        08:20 fed: Amal
+        09:00 seen Babies: Kavin
+        10:00 break: Devi
+        13:00 arrive Babies: Kavin
+        14:00 gone: Nila
+        16:00 pickup: Amal
+        17:00 leave: Malar, Devi
+        """,
+    )
+    result = run_command("creche log")
+    expect result.exit_code == 1
+    expect result.stdout.contains("""
+      3 missing pickups, 3 other missing records
+
+      MISSING PICKUPS
+        Nila (Babies): no pickup recorded between 08:00 (line 3) and 14:00 (line 8).
+        Kavin (Babies): no pickup recorded between 09:00 (line 5) and 13:00 (line 7).
+        Kavin (Babies): no pickup recorded after 13:00 (line 7). May still be there.
+
+      OTHER MISSING RECORDS
+        Rani (Babies): no departure recorded after 07:00 (line 2). May still be there.
+        Amal (Babies): no start of a feeding visit recorded between 07:00 (line 2) and 08:20 (line 4).
+        Devi (Babies): no return from a break recorded between 10:00 (line 6) and 17:00 (line 10).
+
+      """)
   })
 }

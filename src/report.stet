@@ -3,15 +3,50 @@ import unicode
 import ./changes
 import ./clock { minutes_in_day }
 import ./day { Day }
+import ./findings { Findings }
+import ./missing { Missing }
 import ./ratios { Range, Staffing }
 import ./trail { Room }
 
-pub fn whole_day(today: Day) -> Text {
+pub fn whole_day(today: Day, found: Findings) -> Text {
   var text = "Carers and children on {today.date}\n"
+  text.add(summary(found))
+  text.add(missing_section(today, "MISSING PICKUPS", found.missing_pickups))
+  text.add(missing_section(today, "OTHER MISSING RECORDS", found.other_missing))
   text.add("\nROOM BY ROOM\n")
   for room in 0..today.rooms.size { text.add(room_section(today, room)) }
   text
 }
+
+fn summary(found: Findings) -> Text {
+  pickups = found.missing_pickups.size.with_noun("missing pickup")
+  others = found.other_missing.size.with_noun("other missing record")
+  "{pickups}, {others}\n"
+}
+
+fn missing_section(today: Day, title: Str, records: [Missing]) -> Text {
+  if records.is_empty() { return "" }
+  "\n{title}\n" + records.map(record => "  {missing_text(today, record)}\n").join("")
+}
+
+fn missing_text(today: Day, record: Missing) -> Text {
+  person = today.people[record.person]
+  words = person.words()
+  what: Text = match record.step.gap else panic("a record is only missing at a gap") {
+    :departure => words.departure
+    :step_out => "start of a {words.outing}"
+    :come_back => "return from a {words.outing}"
+  }
+
+  lack = "{person.name} ({today.rooms[record.step.room]}): no {what} recorded"
+  last = entry_text(record.step.entry)
+  match record.next {
+    some(next) => "{lack} between {last} and {entry_text(next)}."
+    none => "{lack} after {last}. May still be there."
+  }
+}
+
+fn entry_text(entry: trail.Entry) -> Text { "{clock.format(entry.time)} (line {entry.line})" }
 
 // A row for each minute in which someone came or went. It holds until the next row.
 fn room_section(today: Day, room: Room) -> Text {
