@@ -44,6 +44,10 @@ pub fn Day.occupants(self, room: Room, minute: Minute) -> List<Occupant> {
   found
 }
 
+pub fn Day.staffing(self, room: Room, minute: Minute) -> ratios.Staffing {
+  ratios.staffing(@rule, @occupants(room, minute))
+}
+
 fn Day.occupant(self, person: Size, room: Room, minute: Minute) -> Occupant? {
   require person < @people.size
 

@@ -1,8 +1,14 @@
 // All that the supervisor should look into.
+import ./clock
 import ./day { Day }
 import ./missing { Missing }
+import ./shortfalls { Shortfall }
 
-pub data Findings { missing_pickups: List<Missing>, other_missing: List<Missing> }
+pub data Findings {
+  shortfalls: List<Shortfall>,
+  missing_pickups: List<Missing>,
+  other_missing: List<Missing>,
+}
 
 pub fn of(today: Day) -> Findings {
   // Every child's unrecorded departure is flagged as a missing pickup.
@@ -14,11 +20,35 @@ pub fn of(today: Day) -> Findings {
     }
   }
 
+  // Every minute in which a room was short, or may have been, is in a shortfall.
+  claim every room in 0..today.rooms.size {
+    every minute in 0..clock.minutes_in_day {
+      if today.staffing(room, minute).verdict() != :met {
+        any listed in result.shortfalls {
+          listed.room == room and listed.span.from <= minute < listed.span.until
+        }
+      }
+    }
+  }
+
+  // A shortfall's verdict holds for each of its minutes.
+  claim every listed in result.shortfalls {
+    listed.span.until <= clock.minutes_in_day
+      and every minute in listed.span.from..listed.span.until {
+        today.staffing(listed.room, minute).verdict() == listed.verdict
+      }
+  }
+
+  var found = List<Shortfall>()
+  for room in 0..today.rooms.size { found.append(shortfalls.in_room(today, room)) }
   records = missing.records(today)
   Findings {
+    shortfalls: found.sorted_by(shortfall => shortfall.span.from),
     missing_pickups: records.filter(record => record.is_pickup(today)),
     other_missing: records.filter(record => not record.is_pickup(today)),
   }
 }
 
-pub fn Findings.is_empty(self) -> Bool { @missing_pickups.is_empty() and @other_missing.is_empty() }
+pub fn Findings.is_empty(self) -> Bool {
+  @shortfalls.is_empty() and @missing_pickups.is_empty() and @other_missing.is_empty()
+}

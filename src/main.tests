@@ -25,6 +25,7 @@ test "a day with nothing wrong" with scenarios {
     expect run_command("creche good") == CommandResult {
       stdout: """
         Carers and children on 2027-01-07
+        0 definite shortfalls, 0 possible shortfalls
         0 missing pickups, 0 other missing records
 
         ROOM BY ROOM
@@ -94,6 +95,39 @@ test "missing records are flagged, with pickups first" with scenarios {
         Rani (Babies): no departure recorded after 07:00 (line 2). May still be there.
         Amal (Babies): no start of a feeding visit recorded between 07:00 (line 2) and 08:20 (line 4).
         Devi (Babies): no return from a break recorded between 10:00 (line 6) and 17:00 (line 10).
+
+      """)
+  })
+}
+
+test "shortfalls are listed in order of time, with what began each" with scenarios {
+  with_tool(() => {
+    write_file(
+      "log",
+      """
+        date: 2027-01-07
+        07:00 arrive Babies: Malar, Kavin
+        07:30 arrive Toddlers: Ravi
+        07:40 pickup: Ravi
+        10:00 break: Malar
+        12:00 pickup: Kavin
+        12:00 leave: Malar
+        """,
+    )
+    result = run_command("creche log")
+    expect result.exit_code == 1
+    expect result.stdout.contains("2 definite shortfalls, 1 possible shortfall\n")
+    expect result.stdout.contains("""
+      SHORTFALLS
+
+      Toddlers, 07:30-07:40 (10 minutes): definite shortfall
+        Began when: Ravi arrived (line 3)
+
+      Babies, 10:00-10:01 (1 minute): definite shortfall
+        Began when: Malar went out for a break (line 5)
+
+      Babies, 10:01-12:00 (119 minutes): possible shortfall
+        No longer definite when: Malar may have come back (no return recorded after line 5)
 
       """)
   })

@@ -6,6 +6,8 @@ import ./day { Day }
 import ./findings { Findings }
 import ./missing { Missing }
 import ./ratios { Range, Staffing }
+import ./shortfalls { Shortfall }
+import ./spans { Span }
 import ./trail { Room }
 
 pub fn whole_day(today: Day, found: Findings) -> Text {
@@ -13,6 +15,8 @@ pub fn whole_day(today: Day, found: Findings) -> Text {
   text.add(summary(found))
   text.add(missing_section(today, "MISSING PICKUPS", found.missing_pickups))
   text.add(missing_section(today, "OTHER MISSING RECORDS", found.other_missing))
+  if not found.shortfalls.is_empty() { text.add("\nSHORTFALLS\n") }
+  for shortfall in found.shortfalls { text.add(shortfall_section(today, shortfall)) }
   text.add("\nROOM BY ROOM\n")
   for room in 0..today.rooms.size { text.add(room_section(today, room)) }
   text
@@ -21,7 +25,13 @@ pub fn whole_day(today: Day, found: Findings) -> Text {
 fn summary(found: Findings) -> Text {
   pickups = found.missing_pickups.size.with_noun("missing pickup")
   others = found.other_missing.size.with_noun("other missing record")
-  "{pickups}, {others}\n"
+  "{tally(found, :definite)}, {tally(found, :possible)}\n{pickups}, {others}\n"
+}
+
+fn tally(found: Findings, verdict: ratios.Verdict) -> Text {
+  found.shortfalls
+    .count(shortfall => shortfall.verdict == verdict)
+    .with_noun("{verdict.name} shortfall")
 }
 
 fn missing_section(today: Day, title: Str, records: [Missing]) -> Text {
@@ -48,13 +58,33 @@ fn missing_text(today: Day, record: Missing) -> Text {
 
 fn entry_text(entry: trail.Entry) -> Text { "{clock.format(entry.time)} (line {entry.line})" }
 
+fn shortfall_section(today: Day, shortfall: Shortfall) -> Text {
+  Shortfall { room, span, verdict } = shortfall
+  length = span.size().with_noun("minute")
+  var text = "\n{today.rooms[room]}, {span_text(span)} ({length}): {verdict.name} shortfall\n"
+  lead = cause_lead(shortfall.follows(today))
+  for cause in changes.describe(today, room, span.from, shortfall.causes(today)) {
+    text.add("  {lead}: {cause}\n")
+  }
+
+  text
+}
+
+table cause_lead(follows: ratios.Verdict) -> Str {
+  :met      => "Began when"
+  :possible => "Became definite when"
+  :definite => "No longer definite when"
+}
+
+fn span_text(span: Span) -> Text { "{clock.format(span.from)}-{clock.format(span.until)}" }
+
 // A row for each minute in which someone came or went. It holds until the next row.
 fn room_section(today: Day, room: Room) -> Text {
   var rows = List<List<Text>>()
   for minute in 0..minutes_in_day {
     changed = changes.at(today, room, minute)
     if changed.is_empty() { continue }
-    staffing = ratios.staffing(today.rule, today.occupants(room, minute))
+    staffing = today.staffing(room, minute)
     events = changes.describe(today, room, minute, changed)
     rows.push(
       [clock.format(minute)] + counts(staffing) + [short_mark(staffing.verdict()), events[0]]
