@@ -122,12 +122,18 @@ test "shortfalls are listed in order of time, with what began each" with scenari
 
       Toddlers, 07:30-07:40 (10 minutes): definite shortfall
         Began when: Ravi arrived (line 3)
+        when         children  carers  needed  spare in another room
+        07:30-07:40  1         0       1       nobody
 
       Babies, 10:00-10:01 (1 minute): definite shortfall
         Began when: Malar went out for a break (line 5)
+        when         children  carers  needed  spare in another room
+        10:00-10:01  1         0       1       nobody
 
       Babies, 10:01-12:00 (119 minutes): possible shortfall
         No longer definite when: Malar may have come back (no return recorded after line 5)
+        when         children  carers  needed  spare in another room
+        10:01-12:00  1         0-1     1       nobody
 
       """)
   })

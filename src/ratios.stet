@@ -72,6 +72,11 @@ pub fn Staffing.verdict(self) -> Verdict {
   }
 }
 
+// How many carers the room could do without, even if every doubt goes against it.
+pub fn Staffing.spare(self) -> Int { max(@carers.least - @needed.most, 0) }
+
+pub fn Staffing.may_have_spare(self) -> Bool { @carers.most > @needed.least }
+
 proof fn truth_is_in_range(occupants: [Occupant], stayed: Set<Size>) {
   spec certain = occupants.filter(one => one.is_certain)
   spec present = really_present(occupants, stayed)
@@ -96,4 +101,20 @@ pub proof fn possible_means_either_way(rule: Rule, occupants: [Occupant]) {
   claim (staffing(rule, occupants).verdict() is :possible)
     == (not are_enough(rule, carers_among(certain), occupants)
       and are_enough(rule, carers_among(occupants), certain))
+}
+
+// Whoever stayed, a room still meets its ratio once all the carers that it can spare have gone.
+pub proof fn spare_carers_are_not_needed(rule: Rule, occupants: [Occupant], stayed: Set<Size>) {
+  spec present = really_present(occupants, stayed)
+  spec spare = staffing(rule, occupants).spare()
+  claim if spare > 0 { are_enough(rule, carers_among(present) - spare, present) }
+
+  // It can't spare any more than that.
+  claim not are_enough(
+    rule,
+    carers_among(occupants.filter(one => one.is_certain)) - spare - 1,
+    occupants,
+  )
+
+  truth_is_in_range(occupants, stayed)
 }

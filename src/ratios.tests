@@ -43,3 +43,11 @@ test "a shortfall is definite if the doubtful carers wouldn't have been enough" 
 
   expect verdict_of(certain(4, baby) + doubtful(1, :carer)) == :definite
 }
+
+test "a carer is spare only if no doubt could make the room need them" {
+  two_carers = certain(2, :carer)
+  expect staffing(rule, two_carers).spare() == 2
+  expect staffing(rule, two_carers + certain(3, baby)).spare() == 1
+  expect staffing(rule, two_carers + certain(3, baby) + doubtful(1, baby)).spare() == 0
+  expect staffing(rule, certain(1, :carer) + doubtful(1, :carer) + certain(1, baby)).spare() == 0
+}

@@ -2,6 +2,7 @@
 import unicode
 import ./changes
 import ./clock { minutes_in_day }
+import ./cover
 import ./day { Day }
 import ./findings { Findings }
 import ./missing { Missing }
@@ -16,7 +17,8 @@ pub fn whole_day(today: Day, found: Findings) -> Text {
   text.add(missing_section(today, "MISSING PICKUPS", found.missing_pickups))
   text.add(missing_section(today, "OTHER MISSING RECORDS", found.other_missing))
   if not found.shortfalls.is_empty() { text.add("\nSHORTFALLS\n") }
-  for shortfall in found.shortfalls { text.add(shortfall_section(today, shortfall)) }
+  surveys = cover.surveys(today)
+  for shortfall in found.shortfalls { text.add(shortfall_section(today, surveys, shortfall)) }
   text.add("\nROOM BY ROOM\n")
   for room in 0..today.rooms.size { text.add(room_section(today, room)) }
   text
@@ -58,7 +60,7 @@ fn missing_text(today: Day, record: Missing) -> Text {
 
 fn entry_text(entry: trail.Entry) -> Text { "{clock.format(entry.time)} (line {entry.line})" }
 
-fn shortfall_section(today: Day, shortfall: Shortfall) -> Text {
+fn shortfall_section(today: Day, surveys: [cover.Survey], shortfall: Shortfall) -> Text {
   Shortfall { room, span, verdict } = shortfall
   length = span.size().with_noun("minute")
   var text = "\n{today.rooms[room]}, {span_text(span)} ({length}): {verdict.name} shortfall\n"
@@ -67,8 +69,31 @@ fn shortfall_section(today: Day, shortfall: Shortfall) -> Text {
     text.add("  {lead}: {cause}\n")
   }
 
-  text
+  rows = cover.stretches(today, surveys, shortfall).map(stretch => {
+    [span_text(stretch.span)] + counts(stretch.cover.staffing) + [cover_text(today, stretch.cover)]
+  })
+
+  text + indented_table(["when", "children", "carers", "needed", "spare in another room"], rows)
 }
+
+fn cover_text(today: Day, found: cover.Cover) -> Text {
+  if found.offers.is_empty() {
+    if found.doubtful.is_empty() { return "nobody" }
+    return "nobody for certain (records missing in {room_names(today, found.doubtful)})"
+  }
+
+  offers = found.offers.map(offer => offer_text(today, offer)).join("; ")
+  if found.rivals.is_empty() { return offers }
+  "{offers} (may also be needed in {room_names(today, found.rivals)})"
+}
+
+fn offer_text(today: Day, offer: cover.Offer) -> Text {
+  names = offer.carers.map(carer => today.people[carer].name).join(", ")
+  choice = if offer.count < offer.carers.size { "any {offer.count} of " } else { "" }
+  "{today.rooms[offer.room]}: {choice}{names}"
+}
+
+fn room_names(today: Day, rooms: [Room]) -> Text { rooms.map(room => today.rooms[room]).join(", ") }
 
 table cause_lead(follows: ratios.Verdict) -> Str {
   :met      => "Began when"

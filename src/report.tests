@@ -32,3 +32,33 @@ test "a room's table has a row for each change, and says what it was" {
     """
   expect room_section(today, 2) == "\nGarden: nobody was recorded here.\n"
 }
+
+test "a shortfall says who was spare in each part of it" {
+  today = day_of("""
+    07:00 arrive Babies: Kavin
+    07:00 arrive Toddlers: Malar, Devi, Ravi, Sita, Tharu
+    07:10 arrive Toddlers: Uma
+    07:20 seen Toddlers: Uma
+    07:30 gone: Uma
+    07:40 arrive Garden: Nila
+    07:50 pickup: Nila
+    07:50 move Garden: Devi
+    08:00 pickup: Ravi, Sita, Tharu
+    08:10 pickup: Kavin
+    09:00 leave: Malar, Devi
+    """)
+  expect shortfall_section(today, cover.surveys(today), shortfalls.in_room(today, 0)[0]) == """
+
+    Babies, 07:00-08:10 (70 minutes): definite shortfall
+      Began when: Kavin arrived (line 1)
+      when         children  carers  needed  spare in another room
+      07:00-07:10  1         0       1       Toddlers: any 1 of Malar, Devi
+      07:10-07:21  1         0       1       nobody
+      07:21-07:30  1         0       1       nobody for certain (records missing in Toddlers)
+      07:30-07:40  1         0       1       Toddlers: any 1 of Malar, Devi
+      07:40-07:50  1         0       1       Toddlers: any 1 of Malar, Devi (may also be needed in Garden)
+      07:50-08:00  1         0       1       Garden: Devi
+      08:00-08:10  1         0       1       Toddlers: Malar; Garden: Devi
+
+    """
+}
