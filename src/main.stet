@@ -1,9 +1,10 @@
-// carers REGISTER LOG
+// carers REGISTER LOG [--at TIME]
 //
 // Only this module reaches the outside world. The others take text and return text.
 import cli
 import io
 import printf
+import ./clock
 import ./day { Day }
 import ./findings
 import ./logbook
@@ -15,9 +16,14 @@ import ./typed
 data Options {
   register_file: cli.File,  // the crèche's rooms, ratios, carers and children
   log_file: cli.File,       // one day's arrivals, pickups, feeding visits, moves and breaks
+  at: TimeText?,            // name everyone in each room at this time, in place of the day's report
 }
 
-Options is cli.Cli { register_file as "REGISTER", log_file as "LOG" }
+type TimeText = Text where clock.parse(it) is not none, "must be a time such as 07:30 or 14:05"
+
+Options is cli.Cli {
+  register_file as "REGISTER", log_file as "LOG", at as "--at TIME"
+}
 
 // A file that can't be read or has mistakes, with a line for each.
 data BadInput { messages: List<Text> }
@@ -55,7 +61,11 @@ fn main() -> u8 {
   }
 
   found = findings.of(today)
-  text = report.whole_day(today, found)
+  text = match options.at {
+    some(time) => report.one_minute(today, found, clock.parse(time) else panic("a TimeText parses"))
+    none => report.whole_day(today, found)
+  }
+
   io.with_stdout(add => add(text)) catch e {
     return io.report(lost_output_code, "carers: the report is incomplete: {e}")
   }

@@ -138,3 +138,43 @@ test "shortfalls are listed in order of time, with what began each" with scenari
       """)
   })
 }
+
+test "--at names everyone in each room, and still flags missing pickups" with scenarios {
+  with_tool(() => {
+    write_file(
+      "log",
+      """
+        date: 2027-01-07
+        07:00 arrive Babies: Malar, Kavin, Nila, Amal
+        07:00 arrive Toddlers: Ravi
+        12:00 pickup: Kavin, Nila, Ravi
+        12:00 leave: Malar
+        """,
+    )
+    expect run_command("creche log --at 9.30") == CommandResult {
+      exit_code: 1,
+      stdout: """
+        Carers and children on 2027-01-07 at 09:30
+
+        Babies: possible shortfall (carers needed: 1-2)
+          carers: Malar
+          children: Kavin, Nila, Amal (maybe)
+
+        Toddlers: definite shortfall (carers needed: 1)
+          carers: none
+          children: Ravi
+
+        Garden: meets its ratio (carers needed: 0)
+          carers: none
+          children: none
+
+        MISSING PICKUPS IN THE WHOLE DAY
+          Amal (Babies): no pickup recorded after 07:00 (line 2). May still be there.
+
+        """,
+    }
+
+    refused = run_command("creche log --at 24:00")
+    expect refused.exit_code == 2 and refused.stderr.contains("must be a time")
+  })
+}

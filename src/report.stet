@@ -1,7 +1,7 @@
 // Writes up a day for the supervisor.
 import unicode
 import ./changes
-import ./clock { minutes_in_day }
+import ./clock { Minute, minutes_in_day }
 import ./cover
 import ./day { Day }
 import ./findings { Findings }
@@ -22,6 +22,36 @@ pub fn whole_day(today: Day, found: Findings) -> Text {
   text.add("\nROOM BY ROOM\n")
   for room in 0..today.rooms.size { text.add(room_section(today, room)) }
   text
+}
+
+// Names everyone in each room at one minute. Missing pickups are listed whatever the minute.
+pub fn one_minute(today: Day, found: Findings, minute: Minute) -> Text {
+  var text = "Carers and children on {today.date} at {clock.format(minute)}\n"
+  for room, name in today.rooms {
+    staffing = today.staffing(room, minute)
+    text.add(
+      "\n{name}: {standing(staffing.verdict())} (carers needed: {range_text(staffing.needed)})\n"
+    )
+    occupants = today.occupants(room, minute)
+    text.add(name_line(today, "carers", occupants.filter(one => one.is_carer())))
+    text.add(name_line(today, "children", occupants.filter(one => not one.is_carer())))
+  }
+
+  text + missing_section(today, "MISSING PICKUPS IN THE WHOLE DAY", found.missing_pickups)
+}
+
+table standing(verdict: ratios.Verdict) -> Str {
+  :met      => "meets its ratio"
+  :possible => "possible shortfall"
+  :definite => "definite shortfall"
+}
+
+fn name_line(today: Day, label: Str, occupants: [ratios.Occupant]) -> Text {
+  if occupants.is_empty() { return "  {label}: none\n" }
+  names = occupants.map(
+    one => today.people[one.person].name + if one.is_certain { "" } else { " (maybe)" }
+  )
+  "  {label}: {names.join(", ")}\n"
 }
 
 fn summary(found: Findings) -> Text {
