@@ -7,7 +7,7 @@ SPEC.md is a short brief, so these were decided here. The crèche should confirm
    until the visit ends. The mother never counts as a carer. If the child should still count, leave
    the visit out of the log.
 2. **How do ratios combine in a room of mixed ages?** Here each child takes their share of a carer,
-   and the total is rounded up.
+   and the total is rounded up, unless the register says `mixed ages: strictest`.
 3. **What if an arrival or a move went unrecorded?** The brief keeps a range only for a departure.
    Here a log that shows such a hole is refused, with the line to mend, since guessing the room
    could hide a shortfall, or count someone in two rooms.

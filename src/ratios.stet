@@ -4,7 +4,11 @@
 // carer is split into `whole` parts, and each child takes a whole number of them.
 
 pub type Parts = Int where 1 <= it <= 0xffff_ffff
-pub data Rule { whole: Parts }
+
+// In a room of mixed ages, each child takes their own share, or all take the largest share there.
+pub type MixedAges = shares | strictest
+
+pub data Rule { whole: Parts, mixed_ages: MixedAges = :shares }
 pub type Role = carer | child(Parts)
 
 // Someone who is in a room, or who may be, if `is_certain` is false.
@@ -26,12 +30,33 @@ fn Occupant.share(self) -> Int {
 
 // The rule in the crèche's own terms, which the claims below are held to.
 spec fn are_enough(rule: Rule, carers: Int, present: [Occupant]) -> Bool {
-  total_share(present) <= carers * rule.whole
+  load(rule, present) <= carers * rule.whole
+}
+
+spec fn load(rule: Rule, present: [Occupant]) -> Int {
+  match rule.mixed_ages {
+    :shares => total_share(present)
+    :strictest => children_among(present) * largest_share(present)
+  }
+}
+
+spec fn largest_share(present: [Occupant]) -> Int {
+  claim result >= 0 and every one in present {
+    if one.role is :child(parts) { parts <= result }
+  }
+
+  claim result == 0 or any one in present { one.role is :child(parts) and parts == result }
+
+  last = present.last() else return 0
+  others = largest_share(present[..present.size - 1])
+  if last.role is :child(parts) { max(parts, others) } else { others }
 }
 
 spec fn total_share(present: [Occupant]) -> Int {
   present.sum(one => if one.role is :child(parts) { parts } else { 0 })
 }
+
+spec fn children_among(present: [Occupant]) -> Int { present.count(one => one.role is :child(_)) }
 
 spec fn carers_among(present: [Occupant]) -> Int { present.count(one => one.role is :carer) }
 
@@ -44,7 +69,13 @@ fn carers_needed(rule: Rule, present: [Occupant]) -> Int {
   claim result >= 0 and are_enough(rule, result, present)
   claim not are_enough(rule, result - 1, present)
 
-  present.sum(one => one.share()).ceil_div(rule.whole)
+  shares = present.map(one => one.share())
+  parts = match rule.mixed_ages {
+    :shares => shares.sum()
+    :strictest => present.count(one => not one.is_carer()) * (shares.max() else 0)
+  }
+
+  parts.ceil_div(rule.whole)
 }
 
 pub fn staffing(rule: Rule, occupants: [Occupant]) -> Staffing {
@@ -77,10 +108,10 @@ pub fn Staffing.spare(self) -> Int { max(@carers.least - @needed.most, 0) }
 
 pub fn Staffing.may_have_spare(self) -> Bool { @carers.most > @needed.least }
 
-proof fn truth_is_in_range(occupants: [Occupant], stayed: Set<Size>) {
+proof fn truth_is_in_range(rule: Rule, occupants: [Occupant], stayed: Set<Size>) {
   spec certain = occupants.filter(one => one.is_certain)
   spec present = really_present(occupants, stayed)
-  claim total_share(certain) <= total_share(present) <= total_share(occupants)
+  claim load(rule, certain) <= load(rule, present) <= load(rule, occupants)
   claim carers_among(certain) <= carers_among(present) <= carers_among(occupants)
 }
 
@@ -91,7 +122,7 @@ pub proof fn verdict_holds_whoever_stayed(rule: Rule, occupants: [Occupant], sta
   claim if verdict is :definite { not are_enough(rule, carers_among(present), present) }
   claim if verdict is :met { are_enough(rule, carers_among(present), present) }
 
-  truth_is_in_range(occupants, stayed)
+  truth_is_in_range(rule, occupants, stayed)
 }
 
 // A shortfall is only called possible if the log leaves it open: the room was short if just the
@@ -116,5 +147,5 @@ pub proof fn spare_carers_are_not_needed(rule: Rule, occupants: [Occupant], stay
     occupants,
   )
 
-  truth_is_in_range(occupants, stayed)
+  truth_is_in_range(rule, occupants, stayed)
 }

@@ -51,3 +51,12 @@ test "a carer is spare only if no doubt could make the room need them" {
   expect staffing(rule, two_carers + certain(3, baby) + doubtful(1, baby)).spare() == 0
   expect staffing(rule, certain(1, :carer) + doubtful(1, :carer) + certain(1, baby)).spare() == 0
 }
+
+test "under the strictest ratio, one baby sets the ratio for the room" {
+  strict = Rule { ..rule, mixed_ages: :strictest }
+  expect carers_needed(strict, certain(1, :carer)) == 0
+  expect carers_needed(strict, certain(5, toddler)) == 1
+  expect carers_needed(strict, certain(1, baby) + certain(3, toddler)) == 2
+  expect staffing(strict, doubtful(1, baby) + certain(10, toddler)).needed
+    == Range { least: 2, most: 4 }
+}

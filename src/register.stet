@@ -15,6 +15,7 @@ pub type Register {
   pub readonly rooms: List<Text> = [],
   pub readonly members: List<Member> = [],
   pub readonly rule: ratios.Rule = ratios.Rule { whole: 1 },
+  has_mixed_ages_line: Bool = false,
   bands: List<Band> = [],
   room_by_key: Map<Text, Room> = Map(),
   member_by_key: Map<Text, Size> = Map(),
@@ -42,8 +43,8 @@ fn Register.add_line(edit self, text: Str) {
       @add_member(name, typed.date(date))
     }
     ["ratio", "under", age, unit] => @add_band(parse_months(age, unit), parse_ratio(value))
-    else =>
-      fail mistake("expected rooms, carers, child born DATE or ratio under AGE before the colon")
+    ["mixed", "ages"] => @set_mixed_ages(value)
+    else => fail mistake("expected rooms, carers, child born DATE, ratio under AGE or mixed ages")
   }
 }
 
@@ -66,6 +67,13 @@ fn parse_ratio(text: Str) -> Parts {
   }
 
   fail mistake("expected a ratio such as 3 per carer")
+}
+
+fn Register.set_mixed_ages(edit self, word: Str) {
+  if @has_mixed_ages_line { fail mistake("there's already a rule for mixed ages") }
+  @has_mixed_ages_line = true
+  @rule.mixed_ages = ratios.MixedAges.from_name(word.lower_ascii())
+    else fail mistake("mixed ages is either shares or strictest")
 }
 
 fn Register.add_room(edit self, name: Str) {

@@ -66,7 +66,14 @@ test "every bad line is reported" {
       "10: expected an age such as 18 months or 3 years",
       "11: expected a ratio such as 3 per carer",
       "12: the ratios are too large to add up exactly",
-      "13: expected rooms, carers, child born DATE or ratio under AGE before the colon",
+      "13: expected rooms, carers, child born DATE, ratio under AGE or mixed ages",
       "14: a colon is missing",
     ]
+}
+
+test "the rule for mixed ages is shares, unless one line says otherwise" {
+  expect parse(text).rule.mixed_ages == :shares
+  expect parse("Mixed ages: Strictest").rule.mixed_ages == :strictest
+  expect problems_in("mixed ages: oldest\nmixed ages: shares")
+    == ["1: mixed ages is either shares or strictest", "2: there's already a rule for mixed ages"]
 }
