@@ -177,3 +177,36 @@ test "--at names everyone in each room, and still flags missing pickups" with sc
     expect refused.exit_code == 2 and refused.stderr.contains("must be a time")
   })
 }
+
+const example_register: [u8] = embed "../example/register.txt"
+const example_day: [u8] = embed "../example/day.txt"
+const example_report: [u8] = embed "../example/report.txt"
+
+test "the example gives the report that's kept beside it" with scenarios {
+  with_tool(() => {
+    write_file("register", example_register)
+    write_file("day", example_day)
+    expect run_command("register day")
+      == CommandResult { exit_code: 1, stdout: example_report.utf8_lossy() }
+  })
+}
+
+// Changes one byte of the example, or cuts it short there.
+test "a damaged file gets a report or a refusal, and never both" (
+  is_register: Bool,
+  position: u16,
+  new_byte: u8?,
+) with scenarios {
+  var damaged = copy if is_register { example_register } else { example_day }
+  at = Int(position) % damaged.size
+  if new_byte is some(byte) { damaged[at] = byte } else { damaged.truncate(at) }
+  with_tool(() => {
+    write_file("register", example_register)
+    write_file("day", example_day)
+    write_file(if is_register { "register" } else { "day" }, damaged)
+    result = run_command("register day")
+    is_refused = result.exit_code == 2
+    expect result.exit_code <= 2
+    expect result.stdout.is_empty() == is_refused and result.stderr.is_empty() != is_refused
+  })
+}
