@@ -23,3 +23,23 @@ SPEC.md is a short brief, so these were decided here. The crèche should confirm
 4. A shortfall is called definite only if the room was short whatever happened in those gaps.
 5. Every minute in which a room was short, or may have been, is in a listed shortfall.
 6. No line is skipped. If one can't be understood, or contradicts another, there's no report.
+
+## Other rules
+- A room is judged once a minute, after all that minute's entries. So a handover within one minute
+  is no shortfall, and a span such as 10:00-10:15 stops just before 10:15.
+- One person's entries in the same minute apply in the order typed. If a record would have to be
+  missing between them, as with two arrivals, the log is refused.
+- An entry vouches for its own minute, and doubt starts in the next. So a break with no return can
+  give a definite shortfall of one minute, and then a possible one.
+- If the start or the end of a break or a feeding visit is missing, that's flagged, and the person
+  may have been in the room that they were last in, and no other.
+- A carer with no departure is in doubt from their last entry, and so isn't called spare after it.
+- The day runs from 00:00 to 24:00. There's no closing time, since that would assume a pickup.
+- A shortfall that changes between possible and definite is listed as two, and the second says what
+  changed it.
+- Spare carers are listed for each shortfall separately. If another room was short at the same
+  time, or may have been, the row says so.
+- A child moves to the next ratio on the day that they reach its age. If that month has no such day,
+  it's the 1st of the next. A child who attends and fits no ratio is refused.
+- No two people in the register may share a name.
+- With `--at`, the exit code is still for the whole day.
