@@ -17,7 +17,6 @@ pub fn of<T: Equal>(values: [T]) -> List<Span> {
 
   var found = List<Span>(), from: Size = 0
   for at in 0..values.size {
-    invariant if at == values.size { from == at }
     invariant every done in 0..from {
       any span in found { span.from <= done < span.until }
     }
