@@ -66,8 +66,8 @@ the day ends. `seen` and `gone` narrow that range from either end.
 These are proved for every day that the program has read and accepted:
 
 - No child or carer is counted in two rooms in the same minute, even as a "maybe", or twice in one.
-- A child whose entries end without a pickup, or who next arrives again or is found gone, is on the
-  list of missing pickups. Until then they may be in their room, and are never taken to have left.
+- If a child has no pickup before they arrive again, are found gone or the log ends, they're on the
+  list of missing pickups. From their last entry until then, they count as a "maybe" in their room.
 - Whichever of the "maybe" people were really there, a room was short in every minute of a definite
   shortfall, and met its ratio in every minute that's in no shortfall. A shortfall is called
   possible only if it could have gone either way.

@@ -31,6 +31,14 @@ pub fn Day.occupants(self, room: Room, minute: Minute) -> List<Occupant> {
     if @occupant(person, room, minute) is some(one) { result.has(one) }
   }
 
+  // Whoever is in the room or may be is counted there, and as certain only if they are.
+  claim every at, person in @people {
+    result.has(Occupant { person: at, role: person.role, is_certain: true })
+        == (trail.whereabouts(person.steps, minute) == :inside(room))
+      and result.has(Occupant { person: at, role: person.role, is_certain: false })
+        == (trail.whereabouts(person.steps, minute) == :perhaps(room))
+  }
+
   // Nobody is counted twice in one room.
   claim every i in 0..result.size {
     every j in 0..i { result[j].person < result[i].person }
