@@ -19,33 +19,99 @@ pub data Cover { staffing: Staffing, offers: List<Offer>, doubtful: List<Room>, 
 
 pub data Stretch { span: Span, cover: Cover }
 
-// An offer names only carers who were certainly in its room, and no more than the room can spare.
+// An offer names the carers who were certainly in its room, each once, and says how many of them
+// the room can spare.
 pub spec fn is_safe(today: Day, minute: Minute, offer: Offer) -> Bool {
-  0 < offer.count <= today.staffing(offer.room, minute).spare() and every carer in offer.carers {
-    today.occupants(offer.room, minute)
-      .has(ratios.Occupant { person: carer, role: :carer, is_certain: true })
+  offer.room < today.rooms.size
+    and 0 < offer.count <= offer.carers.size
+    and offer.count == today.staffing(offer.room, minute).spare()
+    and (every i in 0..offer.carers.size {
+      every j in 0..i { offer.carers[j] < offer.carers[i] }
+    })
+    and every carer in offer.carers {
+      today.occupants(offer.room, minute)
+        .has(ratios.Occupant { person: carer, role: :carer, is_certain: true })
+    }
+}
+
+// Every offer is safe, and every room that has someone to spare makes one.
+pub spec fn are_the_offers(today: Day, minute: Minute, offers: [Offer]) -> Bool {
+  (every offer in offers { is_safe(today, minute, offer) }) and every room in 0..today.rooms.size {
+    if today.staffing(room, minute).spare() > 0 {
+      any offer in offers { offer.room == room }
+    }
   }
 }
 
-fn survey(today: Day, minute: Minute) -> Survey {
-  claim every offer in result.offers { is_safe(today, minute, offer) }
-  claim every room in 0..today.rooms.size {
-    if today.staffing(room, minute).spare() > 0 {
-      any offer in result.offers { offer.room == room }
-    }
+pub spec fn is_survey_of(today: Day, minute: Minute, found: Survey) -> Bool {
+  are_the_offers(today, minute, found.offers) and every room in 0..today.rooms.size {
+    staffing = today.staffing(room, minute)
+    found.short.has(room) == (staffing.verdict() != :met)
+      and found.doubtful.has(room) == (staffing.spare() == 0 and staffing.may_have_spare())
   }
+}
+
+pub spec fn are_surveys_of(today: Day, by_minute: [Survey]) -> Bool {
+  by_minute.size == minutes_in_day
+    and every minute in 0..minutes_in_day { is_survey_of(today, minute, by_minute[minute]) }
+}
+
+// Whether `found` is what a shortfall in `room` should say of this minute.
+pub spec fn is_cover_of(today: Day, room: Room, minute: Minute, found: Cover) -> Bool {
+  found.staffing == today.staffing(room, minute)
+    and are_the_offers(today, minute, found.offers)
+    and (every offer in found.offers { offer.room != room })
+    and every other in 0..today.rooms.size {
+      staffing = today.staffing(other, minute)
+      if found.offers.is_empty() {
+        found.doubtful.has(other) == (other != room and staffing.may_have_spare())
+      } else {
+        found.rivals.has(other) == (other != room and staffing.verdict() != :met)
+      }
+    }
+}
+
+pub spec fn holds_throughout(today: Day, room: Room, stretch: Stretch) -> Bool {
+  stretch.span.until <= minutes_in_day and every minute in stretch.span.from..stretch.span.until {
+    is_cover_of(today, room, minute, stretch.cover)
+  }
+}
+
+fn offer_from(today: Day, room: Room, minute: Minute) -> Offer {
+  proved require room < today.rooms.size, today.staffing(room, minute).spare() > 0
+  claim result.room == room and is_safe(today, minute, result)
+
+  carers = today.occupants(room, minute).filter(one => one.is_carer() and one.is_certain)
+  Offer { room, count: today.staffing(room, minute).spare(), carers: carers.map(one => one.person) }
+}
+
+fn survey(today: Day, minute: Minute) -> Survey {
+  claim is_survey_of(today, minute, result)
 
   var found = Survey { offers: [], doubtful: [], short: [] }
   for room in 0..today.rooms.size {
+    invariant every offer in found.offers { is_safe(today, minute, offer) }
+    invariant every done in 0..room {
+      if today.staffing(done, minute).spare() > 0 {
+        any offer in found.offers { offer.room == done }
+      }
+    }
+
+    invariant every other: Room {
+      found.short.has(other) == (other < room and today.staffing(other, minute).verdict() != :met)
+    }
+
+    invariant every other: Room {
+      found.doubtful.has(other)
+        == (other < room
+          and today.staffing(other, minute).spare() == 0
+          and today.staffing(other, minute).may_have_spare())
+    }
+
     staffing = today.staffing(room, minute)
     if staffing.verdict() != :met { found.short.push(room) }
     if staffing.spare() > 0 {
-      carers = today.occupants(room, minute).filter(one => one.is_carer() and one.is_certain)
-      found.offers.push(Offer {
-        room,
-        count: staffing.spare(),
-        carers: carers.map(one => one.person),
-      })
+      found.offers.push(offer_from(today, room, minute))
     } else if staffing.may_have_spare() {
       found.doubtful.push(room)
     }
@@ -56,27 +122,66 @@ fn survey(today: Day, minute: Minute) -> Survey {
 
 // Has a survey for each minute of the day, for all the shortfalls to share.
 pub fn surveys(today: Day) -> List<Survey> {
+  claim are_surveys_of(today, result)
+
   List.filled_by(minutes_in_day, minute => survey(today, minute))
 }
 
+fn cover_of(today: Day, room: Room, minute: Minute, found: Survey) -> Cover {
+  proved require is_survey_of(today, minute, found)
+  proved require today.staffing(room, minute).verdict() != :met
+  claim is_cover_of(today, room, minute, result)
+
+  Survey { offers, doubtful, short } = found
+  Cover {
+    staffing: today.staffing(room, minute),
+    offers,
+    doubtful: if offers.is_empty() { doubtful.filter(other => other != room) } else { [] },
+    rivals: if offers.is_empty() { [] } else { short.filter(other => other != room) },
+  }
+}
+
 pub fn stretches(today: Day, by_minute: [Survey], shortfall: Shortfall) -> List<Stretch> {
+  proved require are_surveys_of(today, by_minute), shortfall.is_of(today)
+  claim every stretch in result {
+    shortfall.span.from <= stretch.span.from < stretch.span.until <= shortfall.span.until
+      and holds_throughout(today, shortfall.room, stretch)
+  }
+
+  claim every minute in shortfall.span.from..shortfall.span.until {
+    any stretch in result { stretch.span.from <= minute < stretch.span.until }
+  }
+
   start = shortfall.span.from
   covers = List.filled_by(shortfall.span.size(), offset => {
-    Survey { offers, doubtful, short } = by_minute[start + offset]
-    Cover {
-      staffing: today.staffing(shortfall.room, start + offset),
-      offers,
-      doubtful: if offers.is_empty() {
-        doubtful.filter(room => room != shortfall.room)
-      } else {
-        []
-      },
-      rivals: if offers.is_empty() { [] } else { short.filter(room => room != shortfall.room) },
-    }
+    cover_of(today, shortfall.room, start + offset, by_minute[start + offset])
   })
 
-  spans.of(covers).map(span => Stretch {
+  parts = spans.of(covers)
+  found = parts.map(span => Stretch {
     span: Span { from: start + span.from, until: start + span.until },
     cover: covers[span.from],
   })
+
+  prove every minute in start..shortfall.span.until {
+    any stretch in found { stretch.span.from <= minute < stretch.span.until }
+  } by {
+    prove covers[minute - start] == covers[minute - start]
+    prove any span in parts { span.from <= minute - start < span.until }
+  }
+
+  found
+}
+
+// Whoever stayed, a room that lends the carers on offer still has enough.
+pub proof fn lending_leaves_enough(today: Day, minute: Minute, offer: Offer, stayed: Set<Size>) {
+  require is_safe(today, minute, offer)
+
+  spec occupants = today.occupants(offer.room, minute)
+  spec present = ratios.really_present(occupants, stayed)
+  claim if today.staffing(offer.room, minute) returns _ {
+    ratios.are_enough(today.rule, ratios.carers_among(present) - offer.count, present)
+  }
+
+  ratios.spare_carers_are_not_needed(today.rule, occupants, stayed)
 }

@@ -32,12 +32,7 @@ pub fn of(today: Day) -> Findings {
   }
 
   // A shortfall's verdict holds for each of its minutes.
-  claim every listed in result.shortfalls {
-    listed.span.until <= clock.minutes_in_day
-      and every minute in listed.span.from..listed.span.until {
-        today.staffing(listed.room, minute).verdict() == listed.verdict
-      }
-  }
+  claim every listed in result.shortfalls { listed.is_of(today) }
 
   var found = List<Shortfall>()
   for room in 0..today.rooms.size { found.append(shortfalls.in_room(today, room)) }

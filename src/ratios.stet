@@ -29,7 +29,7 @@ fn Occupant.share(self) -> Int {
 }
 
 // The rule in the crèche's own terms, which the claims below are held to.
-spec fn are_enough(rule: Rule, carers: Int, present: [Occupant]) -> Bool {
+pub spec fn are_enough(rule: Rule, carers: Int, present: [Occupant]) -> Bool {
   load(rule, present) <= carers * rule.whole
 }
 
@@ -58,10 +58,10 @@ spec fn total_share(present: [Occupant]) -> Int {
 
 spec fn children_among(present: [Occupant]) -> Int { present.count(one => one.role is :child(_)) }
 
-spec fn carers_among(present: [Occupant]) -> Int { present.count(one => one.role is :carer) }
+pub spec fn carers_among(present: [Occupant]) -> Int { present.count(one => one.role is :carer) }
 
 // Who was really in the room, if `stayed` holds those who were there despite a gap in the log.
-spec fn really_present(occupants: [Occupant], stayed: Set<Size>) -> [Occupant] {
+pub spec fn really_present(occupants: [Occupant], stayed: Set<Size>) -> [Occupant] {
   occupants.filter(one => one.is_certain or stayed.has(one.person))
 }
 
@@ -79,6 +79,11 @@ fn carers_needed(rule: Rule, present: [Occupant]) -> Int {
 }
 
 pub fn staffing(rule: Rule, occupants: [Occupant]) -> Staffing {
+  claim result.carers.least == occupants.count(one => one.is_carer() and one.is_certain)
+  claim result.carers.least <= result.carers.most
+  claim 0 <= result.needed.least <= result.needed.most
+
+  proof truth_is_in_range(rule, occupants, Set())
   certain = occupants.filter(one => one.is_certain)
   Staffing {
     children: Range {

@@ -12,6 +12,8 @@ import ./spans { Span }
 import ./trail { Room }
 
 pub fn whole_day(today: Day, found: Findings) -> Text {
+  proved require every shortfall in found.shortfalls { shortfall.is_of(today) }
+
   var text = "Carers and children on {today.date}\n"
   text.add(summary(found))
   text.add(missing_section(today, "MISSING PICKUPS", found.missing_pickups))
@@ -91,6 +93,8 @@ fn missing_text(today: Day, record: Missing) -> Text {
 fn entry_text(entry: trail.Entry) -> Text { "{clock.format(entry.time)} (line {entry.line})" }
 
 fn shortfall_section(today: Day, surveys: [cover.Survey], shortfall: Shortfall) -> Text {
+  proved require cover.are_surveys_of(today, surveys), shortfall.is_of(today)
+
   Shortfall { room, span, verdict } = shortfall
   length = span.size().with_noun("minute")
   var text = "\n{today.rooms[room]}, {span_text(span)} ({length}): {verdict.name} shortfall\n"
@@ -99,11 +103,15 @@ fn shortfall_section(today: Day, surveys: [cover.Survey], shortfall: Shortfall) 
     text.add("  {lead}: {cause}\n")
   }
 
-  rows = cover.stretches(today, surveys, shortfall).map(stretch => {
-    [span_text(stretch.span)] + counts(stretch.cover.staffing) + [cover_text(today, stretch.cover)]
-  })
-
+  rows = cover.stretches(today, surveys, shortfall).map(stretch => cover_row(today, room, stretch))
   text + indented_table(["when", "children", "carers", "needed", "spare in another room"], rows)
+}
+
+// The one place that prints spare carers, so it only takes a row that's true in all its minutes.
+fn cover_row(today: Day, room: Room, stretch: cover.Stretch) -> List<Text> {
+  proved require cover.holds_throughout(today, room, stretch)
+
+  [span_text(stretch.span)] + counts(stretch.cover.staffing) + [cover_text(today, stretch.cover)]
 }
 
 fn cover_text(today: Day, found: cover.Cover) -> Text {

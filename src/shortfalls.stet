@@ -10,16 +10,17 @@ import ./trail { Room }
 // into a possible one.
 pub data Shortfall { room: Room, span: Span, verdict: Verdict }
 
-pub fn in_room(today: Day, room: Room) -> List<Shortfall> {
-  claim every shortfall in result {
-    shortfall.room == room
-      and shortfall.verdict != :met
-      and shortfall.span.from < shortfall.span.until <= minutes_in_day
-      and every minute in shortfall.span.from..shortfall.span.until {
-        today.staffing(room, minute).verdict() == shortfall.verdict
-      }
-  }
+// Whether the room was short, or may have been, as the verdict says, in each minute of the span.
+pub spec fn Shortfall.is_of(self, today: Day) -> Bool {
+  @verdict != :met
+    and @span.from < @span.until <= minutes_in_day
+    and every minute in @span.from..@span.until {
+      today.staffing(@room, minute).verdict() == @verdict
+    }
+}
 
+pub fn in_room(today: Day, room: Room) -> List<Shortfall> {
+  claim every shortfall in result { shortfall.room == room and shortfall.is_of(today) }
   claim every minute in 0..minutes_in_day {
     if today.staffing(room, minute).verdict() != :met {
       any shortfall in result { shortfall.span.from <= minute < shortfall.span.until }
