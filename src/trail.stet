@@ -77,46 +77,85 @@ pub spec fn lacks_departure(entries: [Entry], at: Int) -> Bool {
     and (at + 1 == entries.size or entries[at + 1].action is :arrive(_) | :found_gone)
 }
 
-// Whether `minute` is after entry `at`, and before all the entries that follow it.
-pub spec fn is_just_after(entries: [Entry], at: Int, minute: Int) -> Bool {
+// Whether the person steps out at entry `at`, and their next entry needs them to have come back.
+pub spec fn lacks_return(entries: [Entry], at: Int) -> Bool {
+  0 <= at < entries.size - 1
+    and entries[at].action is :step_out
+    and entries[at + 1].action is :move(_) | :seen(_) | :step_out | :depart
+}
+
+// Whether the person is in a room after entry `at`, and their next entry has them coming back.
+pub spec fn lacks_step_out(entries: [Entry], at: Int) -> Bool {
+  0 <= at < entries.size - 1
+    and puts_in_a_room(entries[at].action)
+    and entries[at + 1].action is :come_back(_)
+}
+
+pub spec fn lacks_record(entries: [Entry], at: Int) -> Bool {
+  lacks_departure(entries, at) or lacks_return(entries, at) or lacks_step_out(entries, at)
+}
+
+pub spec fn puts_in_a_room(action: Action) -> Bool {
+  action is :arrive(_) | :move(_) | :seen(_) | :come_back(_)
+}
+
+// The room that entry `at` names, or else the last one that was named before it.
+pub spec fn last_named_room(entries: [Entry], at: Int) -> Room? {
+  if not 0 <= at < entries.size { return none }
+  match entries[at].action {
+    :arrive(room) | :move(room) | :seen(room) | :come_back(some(room)) => room
+    else => last_named_room(entries, at - 1)
+  }
+}
+
+// Whether entry `at` can follow the ones before it.
+pub spec fn fits(entries: [Entry], at: Int) -> Bool {
+  if not 0 <= at < entries.size { return false }
+  if lacks_record(entries, at - 1) and entries[at - 1].time == entries[at].time { return false }
+  is_at_creche = at > 0 and entries[at - 1].action is not :depart | :found_gone
+  match entries[at].action {
+    :arrive(_) => true
+    :seen(room) => is_at_creche and last_named_room(entries, at - 1) == room
+    :move(room) => is_at_creche and last_named_room(entries, at - 1) != room
+    else => is_at_creche
+  }
+}
+
+// Whether entry `at` is the last one up to and including `minute`.
+pub spec fn is_latest(entries: [Entry], at: Int, minute: Int) -> Bool {
   0 <= at < entries.size
-    and entries[at].time < minute
+    and entries[at].time <= minute
     and every later in at + 1..entries.size { minute < entries[later].time }
+}
+
+// There's a step for each entry, which has the right room, and a gap just if a record is missing.
+pub spec fn are_steps_of(steps: [Step], entries: [Entry]) -> Bool {
+  steps.size == entries.size and every at, step in steps {
+    step.entry == entries[at]
+      and last_named_room(entries, at) == step.room
+      and (step.gap == :departure) == lacks_departure(entries, at)
+      and (step.gap == :come_back) == lacks_return(entries, at)
+      and (step.gap == :step_out) == lacks_step_out(entries, at)
+  }
 }
 
 // Takes one person's entries, in order of time. Fails at the first that contradicts the others.
 pub fn follow(entries: [Entry]) -> List<Step> {
-  claim if succeeds { result.size == entries.size }
-  claim if succeeds {
-    every at in 0..entries.size {
-      result[at].entry == entries[at]
-        and (result[at].gap == :departure) == lacks_departure(entries, at)
-    }
-  }
-
-  // A person is in the room that their entry names, and otherwise in the one that they were in.
-  claim if succeeds {
-    every at, step in result {
-      match step.entry.action {
-        :arrive(room) | :move(room) | :seen(room) | :come_back(some(room)) => step.room == room
-        else => at > 0 and step.room == result[at - 1].room
-      }
-    }
-  }
-
-  // Without a departure, the person is neither taken to have left nor to have stayed.
-  claim if succeeds {
-    every at in 0..entries.size {
-      every minute: Minute {
-        if lacks_departure(entries, at) and is_just_after(entries, at, minute) {
-          whereabouts(result, minute) == :perhaps(result[at].room)
-        }
-      }
-    }
-  }
+  claim succeeds == every at in 0..entries.size { fits(entries, at) }
+  claim if succeeds { are_steps_of(result, entries) }
 
   var steps = List<Step>()
   for at, entry in entries {
+    invariant steps.size == at
+    invariant every done in 0..at { fits(entries, done) }
+    invariant every done, step in steps {
+      step.entry == entries[done]
+        and last_named_room(entries, done) == step.room
+        and (step.gap == :departure) == lacks_departure(entries, done)
+        and (step.gap == :come_back) == lacks_return(entries, done)
+        and (step.gap == :step_out) == lacks_step_out(entries, done)
+    }
+
     room = room_after(steps.last(), entry)
     steps.push(Step { entry, room, gap: gap_between(entry.action, entries.get(at + 1)?.action) })
   }
@@ -136,4 +175,51 @@ fn Step.whereabouts(self, minute: Minute) -> Whereabouts {
 pub fn whereabouts(steps: [Step], minute: Minute) -> Whereabouts {
   step = steps.last_where(each => each.entry.time <= minute) else return :in_no_room
   step.whereabouts(minute)
+}
+
+// Says where someone is in every minute of the day, in terms of their entries alone.
+pub proof fn whereabouts_follow_the_entries(steps: [Step], entries: [Entry], minute: Minute) {
+  require are_steps_of(steps, entries)
+
+  spec found = whereabouts(steps, minute)
+  claim if every entry in entries { minute < entry.time } { found is :in_no_room }
+
+  // After a missing record, they're neither taken to have left nor to have stayed.
+  claim every at, entry in entries {
+    if is_latest(entries, at, minute) and lacks_record(entries, at) and entry.time < minute {
+      found is :perhaps(room) and last_named_room(entries, at) == room
+    }
+  }
+
+  // Otherwise they're where their latest entry left them.
+  claim every at, entry in entries {
+    if is_latest(entries, at, minute) and (entry.time == minute or not lacks_record(entries, at)) {
+      if puts_in_a_room(entry.action) {
+        found is :inside(room) and last_named_room(entries, at) == room
+      } else {
+        found is :in_no_room
+      }
+    }
+  }
+}
+
+// The two harms: counting on a carer who may have gone, and losing a child who may be there.
+pub proof fn nothing_is_assumed(steps: [Step], entries: [Entry], minute: Minute) {
+  require are_steps_of(steps, entries)
+
+  spec found = whereabouts(steps, minute)
+
+  // Nobody is certainly in a room after the last that the log says of them.
+  claim if found is :inside(_) {
+    any entry in entries { minute <= entry.time }
+  }
+
+  // Nobody who has been in a room drops out of every count, unless an entry since then says so.
+  claim every at, entry in entries {
+    if found is :in_no_room and entry.time <= minute and puts_in_a_room(entry.action) {
+      any later in entries[at + 1..] {
+        later.time <= minute and later.action is :step_out | :depart | :found_gone
+      }
+    }
+  }
 }
