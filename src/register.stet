@@ -20,6 +20,14 @@ pub type Register {
   room_by_key: Map<Text, Room> = Map(),
   member_by_key: Map<Text, Size> = Map(),
 }
+  // Every child's share of a carer is exact.
+  claim every band in @bands { @rule.whole % band.per_carer == 0 }
+
+  // A name leads to the one member who has it.
+  claim every at, member in @members { @member_by_key.get(unicode.name_key(member.name)) == at }
+  claim every key, at in @member_by_key {
+    at < @members.size and unicode.name_key(@members[at].name) == key
+  }
 
 pub fn parse(text: Str) -> Register {
   var register = Register {}, problems = List<Problem>()
@@ -111,12 +119,38 @@ pub fn Register.find_room(self, name: Str) -> Room {
 
 // Returns a position in `members`.
 pub fn Register.find_member(self, name: Str) -> Size {
+  claim if succeeds { result < @members.size }
+  claim every at, member in @members {
+    (unicode.name_key(member.name) == unicode.name_key(name)) == (succeeds and result == at)
+  }
+
   @member_by_key.get(unicode.name_key(name))
     else fail mistake("the register has nobody called {name}")
 }
 
 // A child moves up to the next band on the day that they reach its age.
 pub fn Register.role_on(self, member: Member, date: time.Date) -> ratios.Role {
+  claim if succeeds { (result is :carer) == (member.born is none) }
+
+  // A child takes the share of the youngest band that they're under, and is refused only if none
+  // is.
+  claim if member.born is some(born) {
+    succeeds
+      == (born <= date and any band in @bands { born.months_until(date) < band.under_months })
+  } else {
+    succeeds
+  }
+
+  claim if succeeds and result is :child(parts) and member.born is some(born) {
+    any band in @bands {
+      born.months_until(date) < band.under_months
+        and parts * band.per_carer == @rule.whole
+        and every other in @bands {
+          other.under_months <= born.months_until(date) or band.under_months <= other.under_months
+        }
+    }
+  }
+
   born = member.born else return :carer
   if born > date {
     fail mistake("the register says that {member.name} isn't born until {born}")

@@ -34,6 +34,34 @@ test "a child changes band on their birthday, whatever order the bands are in" {
   expect role_of("Kayal", each("2027-01-31", "2029-01-30")) == :child(2)
 }
 
+// Whether a child who was born on that day is still under an age, such as "6 months".
+fn is_under(age: Str, born: Str, date: Str) -> Bool {
+  register = parse(
+    "ratio under {age}: 1 per carer\nratio under 9 years: 2 per carer\nchild born {born}: Uma"
+  )
+  register.role_on(register.members[0], typed.date(date)) == :child(2)
+}
+
+test "in a month that lacks their day of birth, a child moves up on the 1st of the next" {
+  (age, born, last_day, next_day) = each(
+    ("1 year", "2024-02-29", "2025-02-28", "2025-03-01"),
+    ("6 months", "2026-08-31", "2027-02-28", "2027-03-01"),
+    ("6 months", "2026-08-29", "2027-02-28", "2027-03-01"),
+    ("18 months", "2026-08-31", "2028-02-29", "2028-03-01"),
+    ("1 month", "2026-08-31", "2026-09-30", "2026-10-01"),
+  )
+  expect is_under(age, born, last_day) and not is_under(age, born, next_day)
+}
+
+test "if February has their day of birth, a child moves up on it" {
+  (age, born, last_day, next_day) = each(
+    ("4 years", "2024-02-29", "2028-02-28", "2028-02-29"),
+    ("18 months", "2026-08-29", "2028-02-28", "2028-02-29"),
+    ("1 year", "2027-02-28", "2028-02-27", "2028-02-28"),
+  )
+  expect is_under(age, born, last_day) and not is_under(age, born, next_day)
+}
+
 test "a child who fits no band is refused" {
   expect role_of("Kayal", each("2026-01-30", "2029-01-31", "9999-12-31")) fails typed.Mistake { .. }
 }
