@@ -19,24 +19,43 @@ table Verb | is_for_carers: Bool | is_for_children: Bool {
   pickup   | false               | true
 }
 
-// `entries` has a list for each member of the register.
+// A line of the log other than its date. The entry is about each of the people named.
+data Event { verb: Verb, entry: Entry, names: List<Str> }
+
+// `entries` has a list for each member of the register, in the order typed.
 type Logbook { date: time.Date? = none, entries: List<List<Entry>> }
 
-pub fn rebuild(creche: Register, text: Str) -> Day {
-  var log = Logbook { entries: creche.members.map(_ => List<Entry>()) }, problems = List<Problem>()
-  for line in typed.lines(text) {
-    log.add_line(creche, line) catch e {
-      problems.push(Problem { line: line.number, message: e.message })
+// Whether the line has that entry, and names that member.
+spec fn says(creche: Register, line: typed.Line, member: Int, entry: Entry) -> Bool {
+  not is_date(line)
+    and if read_event(creche, line) returns event {
+      event.entry == entry and any name in event.names { is_name_of(creche, name, member) }
+    } else {
+      false
     }
-  }
+}
 
-  // A line that couldn't be read would make good ones look contradictory, so stop here.
-  typed.refuse_any(problems)
+spec fn is_name_of(creche: Register, name: Str, member: Int) -> Bool {
+  if creche.find_member(name) returns found { found == member } else { false }
+}
+
+// Whether the line is a date, or else an event whose names are all in the register.
+spec fn is_understood(creche: Register, line: typed.Line) -> Bool {
+  is_date(line)
+    or if read_event(creche, line) returns event {
+      every name in event.names { creche.find_member(name) returns _ }
+    } else {
+      false
+    }
+}
+
+pub fn rebuild(creche: Register, text: Str) -> Day {
+  log = read(creche, typed.lines(text))
   date = log.date else fail typed.Problems {
     all: [Problem { line: none, message: "the log needs a line such as date: 2027-01-31" }],
   }
 
-  var people = List<Person>()
+  var people = List<Person>(), problems = List<Problem>()
   for at, member in creche.members {
     // The sort is stable, so entries in the same minute keep the order that they were typed in.
     entries = log.entries[at].sorted_by(entry => entry.time)
@@ -62,9 +81,60 @@ pub fn rebuild(creche: Register, text: Str) -> Day {
   Day { date, rooms: creche.rooms, rule: creche.rule, people }
 }
 
-// Reads `date: DATE`, or `TIME VERB ROOM: NAME, NAME`, where some verbs take no room.
+// A line that couldn't be read would make good ones look contradictory, so this fails if any can't.
+fn read(creche: Register, lines: [typed.Line]) -> Logbook {
+  claim if succeeds {
+    every line in lines { is_understood(creche, line) }
+  }
+
+  claim if succeeds { result.entries.size == creche.members.size }
+
+  // Each member gets the entry of every line that names them, and no other.
+  claim if succeeds {
+    every member, entries in result.entries {
+      every entry: Entry {
+        entries.has(entry) == any line in lines { says(creche, line, member, entry) }
+      }
+    }
+  }
+
+  var log = Logbook { entries: creche.members.map(_ => List<Entry>()) }, problems = List<Problem>()
+  for at, line in lines {
+    invariant log.entries.size == creche.members.size
+    invariant if problems.is_empty() {
+      every done in lines[..at] { is_understood(creche, done) }
+    }
+
+    invariant if problems.is_empty() {
+      every member, entries in log.entries {
+        every entry: Entry {
+          entries.has(entry) == any done in lines[..at] { says(creche, done, member, entry) }
+        }
+      }
+    }
+
+    log.add_line(creche, line) catch e {
+      problems.push(Problem { line: line.number, message: e.message })
+    }
+  }
+
+  typed.refuse_any(problems)
+  log
+}
+
 fn Logbook.add_line(edit self, creche: Register, line: typed.Line) {
-  if line.text.cut(':').0.trim().equals_no_case_ascii("date") {
+  claim @entries.size == (old @entries).size
+  claim if succeeds { is_understood(creche, line) }
+  claim if succeeds {
+    every member, entries in @entries {
+      every entry: Entry {
+        entries.has(entry)
+          == ((old @entries)[member].has(entry) or says(creche, line, member, entry))
+      }
+    }
+  }
+
+  if is_date(line) {
     if @date is not none {
       fail mistake("a log covers one day, and this one already has a date")
     }
@@ -72,6 +142,31 @@ fn Logbook.add_line(edit self, creche: Register, line: typed.Line) {
     @date = typed.date(typed.split(line.text).1)
     return
   }
+
+  event = read_event(creche, line)
+  for at, name in event.names {
+    invariant @entries.size == (old @entries).size
+    invariant every done in event.names[..at] { creche.find_member(done) returns _ }
+    invariant every member, entries in @entries {
+      every entry: Entry {
+        entries.has(entry)
+          == ((old @entries)[member].has(entry)
+            or (entry == event.entry
+              and any done in event.names[..at] { is_name_of(creche, done, member) }))
+      }
+    }
+
+    member = creche.find_member(name)
+    event.verb.check_suits(creche.members[member])
+    @entries[member].push(event.entry)
+  }
+}
+
+fn is_date(line: typed.Line) -> Bool { line.text.cut(':').0.trim().equals_no_case_ascii("date") }
+
+// Reads `TIME VERB ROOM: NAME, NAME`, where some verbs take no room.
+fn read_event(creche: Register, line: typed.Line) -> Event {
+  claim if succeeds { result.entry.line == line.number }
 
   (first_word, rest) = line.text.cut(' ')
   minute = clock.parse(first_word)
@@ -82,10 +177,10 @@ fn Logbook.add_line(edit self, creche: Register, line: typed.Line) {
     else fail mistake("\"{word}\" isn't one of {Verb.all.map(each => each.name).join(", ")}")
 
   action = verb.action(room_name.map(name => creche.find_room(name)))
-  for name in typed.names(names) {
-    member = creche.find_member(name)
-    verb.check_suits(creche.members[member])
-    @entries[member].push(Entry { time: minute, action, line: line.number })
+  Event {
+    verb,
+    entry: Entry { time: minute, action, line: line.number },
+    names: typed.names(names),
   }
 }
 
