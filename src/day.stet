@@ -2,9 +2,29 @@
 import time
 import ./clock { Minute }
 import ./ratios { Occupant }
-import ./trail { Room }
+import ./trail { Entry, Room }
 
-pub data Person { name: Text, role: ratios.Role, steps: List<trail.Step> }
+pub type Person {
+  pub readonly name: Text,
+  pub readonly role: ratios.Role,
+  pub readonly steps: List<trail.Step>,
+}
+  claim trail.are_steps_of(@steps, @entries()) and trail.are_in_order(@entries())
+
+// Takes their entries in the order typed. Fails at the first that contradicts the others.
+pub fn Person.new(name: Str, role: ratios.Role, typed: [Entry]) -> Person {
+  proved require trail.are_as_typed(typed)
+  claim if succeeds { result.name == name and result.role == role }
+  claim if succeeds { is_permutation(result.entries(), typed) }
+
+  // The sort is stable, so entries in the same minute keep the order that they were typed in.
+  entries = typed.sorted_by(entry => entry.time)
+  steps = trail.follow(entries)
+  prove steps.map(step => step.entry) == entries
+  Person { name, role, steps }
+}
+
+pub spec fn Person.entries(self) -> [Entry] { @steps.map(step => step.entry) }
 
 // `people` holds those whom the log mentions, in the register's order.
 pub data Day { date: time.Date, rooms: List<Text>, rule: ratios.Rule, people: List<Person> }

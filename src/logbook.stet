@@ -49,23 +49,124 @@ spec fn is_understood(creche: Register, line: typed.Line) -> Bool {
     }
 }
 
+// Whether `person` is that member of the register, with just the entries that the lines give them.
+spec fn is_person_of(creche: Register, lines: [typed.Line], member: Int, person: Person) -> Bool {
+  0 <= member < creche.members.size
+    and person.name == creche.members[member].name
+    and every entry: Entry {
+      person.entries().has(entry) == any line in lines { says(creche, line, member, entry) }
+    }
+}
+
 pub fn rebuild(creche: Register, text: Str) -> Day {
+  spec lines = typed.lines(text)
+  claim if succeeds { result.rooms == creche.rooms and result.rule == creche.rule }
+  claim if succeeds {
+    every line in lines { is_understood(creche, line) }
+  }
+
+  // Whoever a line names is in the day.
+  claim if succeeds {
+    every member in 0..creche.members.size {
+      every line in lines {
+        every entry: Entry {
+          if says(creche, line, member, entry) {
+            any person in result.people { is_person_of(creche, lines, member, person) }
+          }
+        }
+      }
+    }
+  }
+
+  // Everyone in the day is a member of the register, in their role on that date.
+  claim if succeeds {
+    every person in result.people {
+      any at, member in creche.members {
+        is_person_of(creche, lines, at, person)
+          and creche.role_on(member, result.date) returns _
+          and person.role == creche.role_on(member, result.date)
+      }
+    }
+  }
+
+  // Nobody is in it twice, so the rule about two rooms can't be dodged by a double.
+  claim if succeeds {
+    every i in 0..result.people.size {
+      every j in 0..i { result.people[j].name != result.people[i].name }
+    }
+  }
+
   log = read(creche, typed.lines(text))
   date = log.date else fail typed.Problems {
     all: [Problem { line: none, message: "the log needs a line such as date: 2027-01-31" }],
   }
 
+  Day { date, rooms: creche.rooms, rule: creche.rule, people: people_in(creche, date, log) }
+}
+
+fn people_in(creche: Register, date: time.Date, log: Logbook) -> List<Person> {
+  proved require log.entries.size == creche.members.size
+  proved require every entries in log.entries { trail.are_as_typed(entries) }
+  claim if succeeds {
+    every at, member in creche.members {
+      if not log.entries[at].is_empty() {
+        any person in result {
+          person.name == member.name and is_permutation(person.entries(), log.entries[at])
+        }
+      }
+    }
+  }
+
+  claim if succeeds {
+    every person in result {
+      any at, member in creche.members {
+        person.name == member.name
+          and is_permutation(person.entries(), log.entries[at])
+          and creche.role_on(member, date) returns _
+          and person.role == creche.role_on(member, date)
+      }
+    }
+  }
+
+  claim if succeeds {
+    every i in 0..result.size {
+      every j in 0..i { result[j].name != result[i].name }
+    }
+  }
+
   var people = List<Person>(), problems = List<Problem>()
   for at, member in creche.members {
-    // The sort is stable, so entries in the same minute keep the order that they were typed in.
-    entries = log.entries[at].sorted_by(entry => entry.time)
-    first = entries.first() else continue
+    invariant if problems.is_empty() {
+      every done in 0..at {
+        if not log.entries[done].is_empty() {
+          any person in people {
+            person.name == creche.members[done].name
+              and is_permutation(person.entries(), log.entries[done])
+          }
+        }
+      }
+    }
+
+    invariant every person in people {
+      any done in 0..at {
+        person.name == creche.members[done].name
+          and is_permutation(person.entries(), log.entries[done])
+          and creche.role_on(creche.members[done], date) returns _
+          and person.role == creche.role_on(creche.members[done], date)
+      }
+    }
+
+    invariant every i in 0..people.size {
+      every j in 0..i { people[j].name != people[i].name }
+    }
+
+    first = log.entries[at].min_by(entry => entry.time) else continue
     role = creche.role_on(member, date) catch e {
       problems.push(Problem { line: first.line, message: e.message })
       continue
     }
 
-    steps = trail.follow(entries) catch conflict {
+    person = Person(member.name, role, log.entries[at]) catch conflict {
       problems.push(Problem {
         line: conflict.entry.line,
         message: explain(creche, member.name, conflict),
@@ -74,15 +175,23 @@ pub fn rebuild(creche: Register, text: Str) -> Day {
       continue
     }
 
-    people.push(Person { name: member.name, role, steps })
+    people.push(person)
   }
 
   typed.refuse_any(problems)
-  Day { date, rooms: creche.rooms, rule: creche.rule, people }
+  people
 }
 
 // A line that couldn't be read would make good ones look contradictory, so this fails if any can't.
 fn read(creche: Register, lines: [typed.Line]) -> Logbook {
+  proved require every i in 0..lines.size {
+    every j in 0..i { lines[j].number <= lines[i].number }
+  }
+
+  claim if succeeds {
+    every entries in result.entries { trail.are_as_typed(entries) }
+  }
+
   claim if succeeds {
     every line in lines { is_understood(creche, line) }
   }
@@ -101,6 +210,8 @@ fn read(creche: Register, lines: [typed.Line]) -> Logbook {
   var log = Logbook { entries: creche.members.map(_ => List<Entry>()) }, problems = List<Problem>()
   for at, line in lines {
     invariant log.entries.size == creche.members.size
+    invariant every entries in log.entries { trail.are_as_typed(entries) }
+    invariant if at < lines.size { log.ends_by(lines[at].number) }
     invariant if problems.is_empty() {
       every done in lines[..at] { is_understood(creche, done) }
     }
@@ -122,7 +233,15 @@ fn read(creche: Register, lines: [typed.Line]) -> Logbook {
   log
 }
 
+spec fn Logbook.ends_by(self, line: Int) -> Bool {
+  every entries in @entries {
+    every entry in entries { entry.line <= line }
+  }
+}
+
 fn Logbook.add_line(edit self, creche: Register, line: typed.Line) {
+  proved require @ends_by(line.number), every entries in @entries { trail.are_as_typed(entries) }
+  claim @ends_by(line.number), every entries in @entries { trail.are_as_typed(entries) }
   claim @entries.size == (old @entries).size
   claim if succeeds { is_understood(creche, line) }
   claim if succeeds {
@@ -146,6 +265,8 @@ fn Logbook.add_line(edit self, creche: Register, line: typed.Line) {
   event = read_event(creche, line)
   for at, name in event.names {
     invariant @entries.size == (old @entries).size
+    invariant @ends_by(line.number)
+    invariant every entries in @entries { trail.are_as_typed(entries) }
     invariant every done in event.names[..at] { creche.find_member(done) returns _ }
     invariant every member, entries in @entries {
       every entry: Entry {

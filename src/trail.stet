@@ -69,6 +69,22 @@ fn room_after(previous: Step?, entry: Entry) -> Room {
   }
 }
 
+pub spec fn are_as_typed(entries: [Entry]) -> Bool {
+  every i in 0..entries.size {
+    every j in 0..i { entries[j].line <= entries[i].line }
+  }
+}
+
+// They're in order of time, and within a minute in the order of their lines.
+pub spec fn are_in_order(entries: [Entry]) -> Bool {
+  every i in 0..entries.size {
+    every j in 0..i {
+      entries[j].time < entries[i].time
+        or (entries[j].time == entries[i].time and entries[j].line <= entries[i].line)
+    }
+  }
+}
+
 // Whether the person is at the crèche after entry `at`, and no departure is recorded before they
 // arrive again, are found gone or the log ends.
 pub spec fn lacks_departure(entries: [Entry], at: Int) -> Bool {

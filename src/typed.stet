@@ -18,6 +18,10 @@ pub fn mistake(message: Str) -> Mistake { Mistake { message } }
 
 // Returns the lines that aren't blank. A comment runs from # to the end of its line.
 pub fn lines(text: Str) -> List<Line> {
+  claim every i in 0..result.size {
+    every j in 0..i { result[j].number <= result[i].number }
+  }
+
   var found = List<Line>()
   for at, line in text.lines() {
     // A lone CR would hide a line in the comment before it.
