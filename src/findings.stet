@@ -1,8 +1,12 @@
 // All that the supervisor should look into.
 import ./clock
-import ./day { Day }
+import ./day { Day, Person }
+import ./logbook
 import ./missing { Missing }
+import ./register { Register }
 import ./shortfalls { Shortfall }
+import ./trail { Entry }
+import ./typed
 
 pub data Findings {
   shortfalls: List<Shortfall>,
@@ -10,13 +14,43 @@ pub data Findings {
   other_missing: List<Missing>,
 }
 
+spec fn lacks_pickup(one: Person, at: Int) -> Bool {
+  one.role is :child(_) and trail.lacks_departure(one.entries(), at)
+}
+
+spec fn lacks_other_record(one: Person, at: Int) -> Bool {
+  trail.lacks_record(one.entries(), at) and not lacks_pickup(one, at)
+}
+
 pub fn of(today: Day) -> Findings {
-  // Every child's unrecorded departure is flagged as a missing pickup.
+  // Every missing record is flagged, and a child's departure as a missing pickup.
   claim every person, one in today.people {
-    every step in one.steps {
-      if one.role is :child(_) and step.gap == :departure {
-        any record in result.missing_pickups { record.person == person and record.step == step }
+    every at in 0..one.steps.size {
+      if lacks_pickup(one, at) {
+        any record in result.missing_pickups { record.is_after(today, person, at) }
       }
+    }
+  }
+
+  claim every person, one in today.people {
+    every at in 0..one.steps.size {
+      if lacks_other_record(one, at) {
+        any record in result.other_missing { record.is_after(today, person, at) }
+      }
+    }
+  }
+
+  // Whatever is flagged is really missing.
+  claim every record in result.missing_pickups {
+    record.person < today.people.size and any at in 0..today.people[record.person].steps.size {
+      record.is_after(today, record.person, at) and lacks_pickup(today.people[record.person], at)
+    }
+  }
+
+  claim every record in result.other_missing {
+    record.person < today.people.size and any at in 0..today.people[record.person].steps.size {
+      record.is_after(today, record.person, at)
+        and lacks_other_record(today.people[record.person], at)
     }
   }
 
@@ -46,4 +80,39 @@ pub fn of(today: Day) -> Findings {
 
 pub fn Findings.is_empty(self) -> Bool {
   @shortfalls.is_empty() and @missing_pickups.is_empty() and @other_missing.is_empty()
+}
+
+// The harm, from the log's own lines to the list: a child arrives, no line has them picked up then
+// or later, and yet they aren't flagged.
+pub proof fn no_child_is_forgotten(creche: Register, text: Str, child: Size, arrival: Entry) {
+  spec lines = typed.lines(text)
+
+  require child < creche.members.size, creche.members[child].born is not none
+  require arrival.action is :arrive(_),
+    any line in lines { logbook.says(creche, line, child, arrival) }
+  require every line in lines {
+    every entry: Entry {
+      if logbook.says(creche, line, child, entry) and entry.action is :depart {
+        entry.time < arrival.time
+      }
+    }
+  }
+
+  claim if logbook.rebuild(creche, text) returns today {
+    any record in of(today).missing_pickups {
+      today.people[record.person].name == creche.members[child].name
+        and record.step.entry.time >= arrival.time
+    }
+  }
+
+  if logbook.rebuild(creche, text) returns today {
+    if today.people.find_where(one => one.name == creche.members[child].name) is some(person) {
+      spec one = today.people[person]
+      prove one.role is :child(_)
+      prove one.entries().has(arrival)
+      if one.entries().find(arrival) is some(from) {
+        trail.a_stay_ends_or_lacks_departure(one.entries(), from)
+      }
+    }
+  }
 }

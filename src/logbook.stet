@@ -26,7 +26,7 @@ data Event { verb: Verb, entry: Entry, names: List<Str> }
 type Logbook { date: time.Date? = none, entries: List<List<Entry>> }
 
 // Whether the line has that entry, and names that member.
-spec fn says(creche: Register, line: typed.Line, member: Int, entry: Entry) -> Bool {
+pub spec fn says(creche: Register, line: typed.Line, member: Int, entry: Entry) -> Bool {
   not is_date(line)
     and if read_event(creche, line) returns event {
       event.entry == entry and any name in event.names { is_name_of(creche, name, member) }

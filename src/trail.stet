@@ -219,6 +219,16 @@ pub proof fn whereabouts_follow_the_entries(steps: [Step], entries: [Entry], min
   }
 }
 
+// Someone who is in a room, and has no departure from then on, lacks one.
+pub proof fn a_stay_ends_or_lacks_departure(entries: [Entry], from: Int) {
+  require 0 <= from < entries.size, entries[from].action is not :depart | :found_gone
+  require every at in from..entries.size { entries[at].action is not :depart }
+  decreases entries.size - from
+  claim any at in from..entries.size { lacks_departure(entries, at) }
+
+  if not lacks_departure(entries, from) { a_stay_ends_or_lacks_departure(entries, from + 1) }
+}
+
 // The two harms: counting on a carer who may have gone, and losing a child who may be there.
 pub proof fn nothing_is_assumed(steps: [Step], entries: [Entry], minute: Minute) {
   require are_steps_of(steps, entries)
