@@ -7,7 +7,11 @@ pub type Presence = absent | doubtful | certain
 
 pub data Change { person: Size, before: Presence, after: Presence }
 
-fn presence(person: Person, room: Room, minute: Minute) -> Presence {
+pub fn presence(person: Person, room: Room, minute: Minute) -> Presence {
+  spec found = trail.whereabouts(person.steps, minute)
+  claim (result is :certain) == (found == :inside(room))
+  claim (result is :doubtful) == (found == :perhaps(room))
+
   match trail.whereabouts(person.steps, minute) {
     :inside(place) if place == room => :certain
     :perhaps(place) if place == room => :doubtful
@@ -15,7 +19,19 @@ fn presence(person: Person, room: Room, minute: Minute) -> Presence {
   }
 }
 
+// Whether it has how that person stood in the minute before, and how they stand in this one.
+pub spec fn Change.is_of(self, today: Day, room: Room, minute: Minute) -> Bool {
+  @person < today.people.size
+    and @before
+      == (if minute == 0 { :absent } else { presence(today.people[@person], room, minute - 1) })
+    and @after == presence(today.people[@person], room, minute)
+}
+
 pub fn at(today: Day, room: Room, minute: Minute) -> List<Change> {
+  claim every change: Change {
+    result.has(change) == (change.is_of(today, room, minute) and change.before != change.after)
+  }
+
   var found = List<Change>()
   for index, person in today.people {
     before: Presence = if minute == 0 { :absent } else { presence(person, room, minute - 1) }

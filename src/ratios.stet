@@ -2,6 +2,7 @@
 //
 // A child whose ratio is 3 per carer takes a third of a carer. To keep such fractions exact, one
 // carer is split into `whole` parts, and each child takes a whole number of them.
+part proofs/ratios
 
 pub type Parts = Int where 1 <= it <= 0xffff_ffff
 

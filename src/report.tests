@@ -62,3 +62,74 @@ test "a shortfall says who was spare in each part of it" {
 
     """
 }
+
+// The heading of each shortfall in Babies, and the lines that say what began it.
+fn causes_in(entries: Str) -> List<Text> {
+  today = day_of(entries)
+  surveys = cover.surveys(today)
+  shortfalls.in_room(today, 0).flat_map(shortfall => {
+    shortfall_section(today, surveys, shortfall)
+      .lines()
+      .filter(line => line.ends_with(" shortfall") or line.contains(" when: "))
+      .map(line => "{line}")
+  })
+}
+
+test "a shortfall that becomes definite names whoever settled it, and nobody else" {
+  expect causes_in("""
+    07:00 arrive Babies: Malar, Devi, Kavin, Nila, Amal
+    09:00 gone: Devi
+    09:00 arrive Toddlers: Rani
+    09:00 seen Babies: Malar
+    10:00 pickup: Kavin, Nila, Amal
+    10:00 leave: Malar, Rani
+    """)
+    == [
+      "Babies, 07:01-09:00 (119 minutes): possible shortfall",
+      "  Began when: Devi may have left (no departure recorded after line 1)",
+      "Babies, 09:00-10:00 (60 minutes): definite shortfall",
+      "  Became definite when: Devi found gone (line 2)",
+    ]
+}
+
+test "a child in doubt makes a shortfall definite when they're seen, until they're in doubt again" {
+  expect causes_in("""
+    07:00 arrive Babies: Malar, Kavin, Nila
+    08:00 feed: Nila
+    08:00 arrive Babies: Amal
+    09:00 seen Babies: Nila
+    09:30 fed: Nila
+    10:00 pickup: Kavin, Nila, Amal
+    10:00 leave: Malar
+    """)
+    == [
+      "Babies, 08:01-09:00 (59 minutes): possible shortfall",
+      "  Began when: Nila may have come back (no return recorded after line 2)",
+      "Babies, 09:00-09:01 (1 minute): definite shortfall",
+      "  Became definite when: Nila seen here (line 4)",
+      "Babies, 09:01-09:30 (29 minutes): possible shortfall",
+      "  No longer definite when: Nila may have gone out (no feeding visit recorded after line 4)",
+      "Babies, 09:30-10:00 (30 minutes): definite shortfall",
+      "  Became definite when: Nila came back from a feeding visit (line 5)",
+    ]
+}
+
+test "a cause gives all of a person's entries in its minute, wherever they led" {
+  expect causes_in("""
+    07:00 arrive Babies: Malar, Devi, Rani, Kavin
+    08:00 move Garden: Malar
+    08:00 seen Garden: Malar
+    08:00 break: Devi
+    08:00 back Toddlers: Devi
+    08:00 leave: Rani
+    08:00 arrive Garden: Rani
+    09:00 pickup: Kavin
+    09:00 leave: Malar, Devi, Rani
+    """)
+    == [
+      "Babies, 08:00-09:00 (60 minutes): definite shortfall",
+      "  Began when: Malar moved to Garden (line 2) and seen in Garden (line 3)",
+      "  Began when: Devi went out for a break (line 4) and came back to Toddlers (line 5)",
+      "  Began when: Rani went off duty (line 6) and arrived in Garden (line 7)",
+    ]
+}

@@ -1,4 +1,6 @@
 // Finds when a room had too few carers, or may have had, and what began it.
+part proofs/shortfalls
+
 import ./changes { Change }
 import ./clock { Minute, minutes_in_day }
 import ./day { Day }
@@ -10,10 +12,12 @@ import ./trail { Room }
 // into a possible one.
 pub data Shortfall { room: Room, span: Span, verdict: Verdict }
 
-// Whether the room was short, or may have been, as the verdict says, in each minute of the span.
+// Whether the room had this verdict in each minute of the span, and not just before it or after it.
 pub spec fn Shortfall.is_of(self, today: Day) -> Bool {
   @verdict != :met
     and @span.from < @span.until <= minutes_in_day
+    and (@span.from == 0 or today.staffing(@room, @span.from - 1).verdict() != @verdict)
+    and (@span.until == minutes_in_day or today.staffing(@room, @span.until).verdict() != @verdict)
     and every minute in @span.from..@span.until {
       today.staffing(@room, minute).verdict() == @verdict
     }
@@ -38,9 +42,34 @@ pub fn Shortfall.follows(self, today: Day) -> Verdict {
   if @span.from == 0 { :met } else { today.staffing(@room, @span.from - 1).verdict() }
 }
 
-// The changes in its first minute that pushed the room into this verdict. There's at least one.
+// Whether the change is of a kind that can take a room from one verdict to the other.
+spec fn can_cause(previous: Verdict, verdict: Verdict, is_carer: Bool, change: Change) -> Bool {
+  change.before != change.after
+    and if verdict is :definite {
+      // A carer is now certainly out of the room, or a child certainly in it.
+      change.after == if is_carer { :absent } else { :certain }
+    } else if previous is :definite {
+      // The reverse.
+      change.before == if is_carer { :absent } else { :certain }
+    } else {
+      // A carer can no longer be counted on, or a child may now be there.
+      change.before == if is_carer { :certain } else { :absent }
+    }
+}
+
+// The changes in its first minute that pushed the room into this verdict.
 pub fn Shortfall.causes(self, today: Day) -> List<Change> {
+  proved require @is_of(today)
+  claim every change: Change {
+    result.has(change)
+      == (change.is_of(today, @room, @span.from)
+        and can_cause(@follows(today), @verdict, today.people[change.person].is_carer(), change))
+  }
+
+  claim if today.staffing(@room, @span.from) returns _ { not result.is_empty() }
+
   previous = @follows(today)
+  proof something_began_it(self, today)
   changes.at(today, @room, @span.from).filter(change => {
     is_carer = today.people[change.person].is_carer()
     match (previous, @verdict) {

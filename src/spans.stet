@@ -11,6 +11,12 @@ pub fn of<T: Equal>(values: [T]) -> List<Span> {
     every at in span.from..span.until { values[at] == values[span.from] }
   }
 
+  // No span could be longer.
+  claim every span in result {
+    (span.from == 0 or values[span.from - 1] != values[span.from])
+      and (span.until == values.size or values[span.until] != values[span.from])
+  }
+
   claim every at in 0..values.size {
     any span in result { span.from <= at < span.until }
   }
