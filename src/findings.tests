@@ -1,96 +1,10 @@
-// Acts out a day, types it up with some records left out, and holds the printed report to what
-// really happened. The model below shares no code with the program.
-import random
+// Holds the printed report to what really happened on an acted-out day. The model below shares no
+// code with the program.
+import ./acting { Acted, Actor, act_out, last_minute, room_names }
 import ./logbook
 import ./register
 import ./report
 import ./sample
-
-const room_names: List<Text> = ["Babies", "Toddlers", "Garden"]
-
-// `per_carer` is 0 for a carer. These are the people in the sample register.
-table Actor | label: Str | per_carer: Int {
-  malar     | "Malar"    | 0
-  devi      | "Devi"     | 0
-  rani      | "Rani"     | 0
-  kavin     | "Kavin"    | 2
-  nila      | "Nila"     | 2
-  amal      | "Amal"     | 2
-  ravi      | "Ravi"     | 3
-  sita      | "Sita"     | 3
-  tharu     | "Tharu"    | 3
-  uma       | "Uma"      | 3
-}
-
-type Place = home | inside(Text) | out_of(Text)
-
-// `places` has everyone's place for each minute from midnight.
-data Acted { log: Text, places: List<List<Place>>, unrecorded_pickups: List<Text> }
-
-const last_minute = 60
-
-// Returns what the supervisor would type, where it leaves the actor, and if it may be left out.
-fn next_act(
-  edit rng: random.Rng,
-  actor: Actor,
-  place: Place,
-  is_closing: Bool,
-) -> (Text, Place, Bool) {
-  (out, back, leave) = if actor.per_carer == 0 {
-    ("break", "back", "leave")
-  } else {
-    ("feed", "fed", "pickup")
-  }
-
-  other = room_names[rng.below(3)]
-  match place {
-    :home => ("arrive {other}", :inside(other), false)
-    :out_of(room) => if room == other {
-      (back, :inside(room), true)
-    } else {
-      ("{back} {other}", :inside(other), false)
-    }
-    :inside(room) => match if is_closing { 0 } else { rng.below(4) } {
-      0 => (leave, :home, true)
-      1 => (out, :out_of(room), true)
-      else => ("{if room == other { "seen" } else { "move" }} {other}", :inside(other), false)
-    }
-  }
-}
-
-fn act_out(seed: Int, is_careless: Bool) -> Acted {
-  var rng = random.new(seed)
-  var acted = Acted { log: "date: 2027-01-07\n", places: [], unrecorded_pickups: [] }
-  var places = List.filled(Actor.all.size, Place.home)
-  var was_left_out = List.filled(Actor.all.size, false)
-  for minute in 0..=last_minute {
-    is_closing = minute >= last_minute - 2
-    for at, actor in Actor.all {
-      if if is_closing { places[at] is :home } else { rng.below(8) > 0 } { continue }
-      (words, place, is_optional) = next_act(edit rng, actor, places[at], is_closing)
-      places[at] = place
-
-      // A break with neither end recorded leaves no trace, so no report could show it.
-      was_left_out[at] = is_careless
-        and is_optional
-        and (place is :home or not was_left_out[at])
-        and rng.below(3) == 0
-      if not was_left_out[at] {
-        acted.log.add("{minute / 60}:{(minute % 60).zero_pad(2)} {words}: {actor.label}\n")
-      } else if words == "pickup" {
-        acted.unrecorded_pickups.push(actor.label)
-      }
-    }
-
-    acted.places.push(places)
-  }
-
-  acted
-}
-
-fn Acted.actors_in(self, room: Str, minute: Int) -> List<Actor> {
-  Actor.all.filter(actor => @places[min(minute, last_minute)][Int(actor)] == :inside(room))
-}
 
 fn is_short(present: [Actor], carers_taken: Int, is_strict: Bool) -> Bool {
   carers = present.count(actor => actor.per_carer == 0) - carers_taken
@@ -130,7 +44,13 @@ test "the report agrees with what really happened" (seed: Int, is_careless: Bool
   flagged = text.lines()
     .filter(line => line.contains("): no pickup recorded"))
     .map(line => "{line.trim().cut(' ').0}")
-  expect flagged.sorted() == acted.unrecorded_pickups.sorted()
+  unrecorded = Actor.all.flat_map(actor => {
+    acted.acts[Int(actor)]
+      .filter(act => act.words == "pickup" and not act.is_recorded)
+      .map(_ => "{actor.label}")
+  })
+
+  expect flagged.sorted() == unrecorded.sorted()
 
   var listed = Set<(Text, Int)>()
   for block in text.split_text("\n\n") {

@@ -1,0 +1,135 @@
+// Acts out a random day, and types it up with some records left out. It shares no code with the
+// program.
+import random
+
+pub const room_names: List<Text> = ["Babies", "Toddlers", "Garden"]
+
+// Everyone is home by then.
+pub const last_minute = 60
+
+// `per_carer` is 0 for a carer. These are the people in the sample register.
+pub table Actor | label: Str | per_carer: Int {
+  malar         | "Malar"    | 0
+  devi          | "Devi"     | 0
+  rani          | "Rani"     | 0
+  kavin         | "Kavin"    | 2
+  nila          | "Nila"     | 2
+  amal          | "Amal"     | 2
+  ravi          | "Ravi"     | 3
+  sita          | "Sita"     | 3
+  tharu         | "Tharu"    | 3
+  uma           | "Uma"      | 3
+}
+
+pub fn Actor.is_carer(self) -> Bool { @per_carer == 0 }
+
+pub type Place = home | inside(Text) | out_of(Text)
+
+// Something that happened, and where it left the actor. `line` is 0 until it's typed.
+pub data Act { minute: Int, words: Text, place: Place, is_recorded: Bool, line: Int = 0 }
+
+// `acts` has a list for each actor, in the order that they happened.
+pub data Acted { log: Text, acts: List<List<Act>> }
+
+pub fn time_text(minute: Int) -> Text { "{(minute / 60).zero_pad(2)}:{(minute % 60).zero_pad(2)}" }
+
+// Returns what the supervisor would type, where it leaves the actor, and if it may be left out.
+fn next_act(
+  edit rng: random.Rng,
+  actor: Actor,
+  last: Act?,
+  is_closing: Bool,
+) -> (Text, Place, Bool) {
+  (out, back, leave) = if actor.is_carer() {
+    ("break", "back", "leave")
+  } else {
+    ("feed", "fed", "pickup")
+  }
+
+  other = room_names[rng.below(3)]
+  match last?.place else Place.home {
+    :home => if last?.is_recorded == false and rng.below(2) == 0 {
+      ("gone", :home, false)
+    } else {
+      ("arrive {other}", :inside(other), false)
+    }
+    :out_of(room) => if room == other {
+      (back, :inside(room), true)
+    } else {
+      ("{back} {other}", :inside(other), false)
+    }
+    :inside(room) => match if is_closing { 0 } else { rng.below(4) } {
+      0 => (leave, :home, true)
+      1 => (out, :out_of(room), true)
+      else => ("{if room == other { "seen" } else { "move" }} {other}", :inside(other), false)
+    }
+  }
+}
+
+// An entry vouches for its own minute, so nothing later in that minute is left out. And a break
+// with neither end recorded leaves no trace, so no report could show it.
+fn can_go_unrecorded(earlier: [Act], minute: Int, place: Place) -> Bool {
+  not earlier.any(act => act.is_recorded and act.minute == minute)
+    and (place is :home or earlier.last()?.is_recorded == true)
+}
+
+fn acts_of(edit rng: random.Rng, actor: Actor, is_careless: Bool) -> List<Act> {
+  var acts = List<Act>()
+  for minute in 0..=last_minute {
+    is_closing = minute >= last_minute - 2
+    var odds = 8
+    while if is_closing {
+      (acts.last()?.place else Place.home) is not :home
+    } else {
+      rng.below(odds) == 0
+    } {
+      (words, place, is_optional) = next_act(edit rng, actor, acts.last(), is_closing)
+      is_left_out =
+        is_careless and is_optional and can_go_unrecorded(acts, minute, place) and rng.below(3) == 0
+      acts.push(Act { minute, words, place, is_recorded: not is_left_out })
+
+      // One act makes another in the same minute likelier.
+      odds = 4
+    }
+  }
+
+  acts
+}
+
+pub fn act_out(seed: Int, is_careless: Bool) -> Acted {
+  var rng = random.new(seed), acts = List<List<Act>>(), typing_order = List<(Actor, Int)>()
+  for actor in Actor.all {
+    acts.push(acts_of(edit rng, actor, is_careless))
+    for act in acts[Int(actor)] {
+      if act.is_recorded { typing_order.push((actor, act.minute)) }
+    }
+  }
+
+  // The lines are typed in any order, except that one actor's in one minute keep theirs.
+  rng.shuffle(edit typing_order)
+  var log = "date: 2027-01-07\n"
+  for at, (actor, minute) in typing_order {
+    edit act = acts[Int(actor)].first_where(
+      each => each.is_recorded and each.minute == minute and each.line == 0
+    ) else panic("each turn is for an act")
+    act.line = at + 2
+    log.add("{time_text(minute)} {act.words}: {actor.label}\n")
+  }
+
+  Acted { log, acts }
+}
+
+// Who was really in the room.
+pub fn Acted.actors_in(self, room: Str, minute: Int) -> List<Actor> {
+  Actor.all.filter(actor => {
+    @acts[Int(actor)].last_where(act => act.minute <= minute)?.place == Place.inside(room)
+  })
+}
+
+test "the days have `gone`, one actor's entries in the same minute, and lines out of order" {
+  days = List.filled_by(5, seed => act_out(seed, true))
+  expect days.any(acted => acted.log.contains(" gone: "))
+  typed = days.flat_map(acted => acted.acts).map(acts => acts.filter(act => act.is_recorded))
+  expect typed.any(acts => acts.chunks_by(act => act.minute).any(same => same.size > 1))
+  expect typed.any(acts => not acts.map(act => act.line).is_sorted())
+}
