@@ -25,6 +25,13 @@ pub fn Actor.is_carer(self) -> Bool { @per_carer == 0 }
 
 pub type Place = home | inside(Text) | out_of(Text)
 
+pub fn Place.room(self) -> Str {
+  match self {
+    :inside(room) | :out_of(room) => room
+    :home => ""
+  }
+}
+
 // Something that happened, and where it left the actor. `line` is 0 until it's typed.
 pub data Act { minute: Int, words: Text, place: Place, is_recorded: Bool, line: Int = 0 }
 
@@ -124,6 +131,18 @@ pub fn Acted.actors_in(self, room: Str, minute: Int) -> List<Actor> {
   Actor.all.filter(actor => {
     @acts[Int(actor)].last_where(act => act.minute <= minute)?.place == Place.inside(room)
   })
+}
+
+pub type Known = absent | maybe | there
+
+// What the log lets anyone know. This goes by which acts were really left out, where the program
+// has to work that out from the entries that weren't.
+pub fn Acted.known(self, actor: Actor, room: Str, minute: Int) -> Known {
+  acts = @acts[Int(actor)][..]
+  at = acts.find_last_where(act => act.is_recorded and act.minute <= minute) else return :absent
+  if acts[at].place.room() != room { return :absent }
+  if acts[at].minute < minute and acts.get(at + 1)?.is_recorded == false { return :maybe }
+  if acts[at].place is :inside(_) { :there } else { :absent }
 }
 
 test "the days have `gone`, one actor's entries in the same minute, and lines out of order" {
