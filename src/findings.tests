@@ -1,6 +1,6 @@
 // Holds the printed report to what really happened on an acted-out day. The model below shares no
 // code with the program.
-import ./acting { Act, Acted, Actor, act_out, last_minute, room_names, time_text }
+import ./acting { Act, Acted, Actor, Known, act_out, last_minute, room_names, time_text }
 import ./logbook
 import ./register
 import ./report
@@ -199,5 +199,186 @@ test "--at names those who were there, and only those who may have been" (
     }
 
     expect report.one_minute(today, found, minute) == expected + pickups
+  }
+}
+
+fn cells(row: Str) -> List<Text> {
+  row.split_text("  ").map(cell => "{cell.trim()}").filter(cell => not cell.is_empty())
+}
+
+// The children, the carers and the carers needed.
+fn View.counts(self) -> List<Text> {
+  (least, most) = (carers_in(@certain), carers_in(@possible))
+  [
+    range_text(@certain.size - least, @possible.size - most),
+    range_text(least, most),
+    @needed_text(),
+  ]
+}
+
+// Returns the actors whom the lines name. Each line has to cite its actors' entries in this minute,
+// or if they have none, their last one.
+fn named_in(acted: Acted, lines: [Str], minute: Int) -> List<Actor> {
+  var named = List<Actor>()
+  for line in lines {
+    cited = line.split_text("line ")
+      .list()[1..]
+      .map(rest => rest.cut(')').0.to_int() else panic("a number"))
+    for actor in Actor.all.filter(each => line.contains(each.label)) {
+      typed = acted.acts[Int(actor)].filter(act => act.is_recorded and act.minute <= minute)
+      now = typed.filter(act => act.minute == minute)
+      expect cited
+        == (if now.is_empty() { typed.last_items(1) } else { now[..] }).map(act => act.line)
+      named.push(actor)
+    }
+  }
+
+  named.sorted_by(actor => Int(actor))
+}
+
+// The actors whose change in this minute passes the test.
+fn changed(
+  acted: Acted,
+  room: Str,
+  minute: Int,
+  matters: fn(Actor, Known, Known) -> Bool,
+) -> List<Actor> {
+  Actor.all.filter(actor => {
+    (before, after) = (acted.known(actor, room, minute - 1), acted.known(actor, room, minute))
+    before != after and matters(actor, before, after)
+  })
+}
+
+table lead_after(standing: Str) -> Str {
+  "definite shortfall" => "No longer definite when"
+  "possible shortfall" => "Became definite when"
+  else                 => "Began when"
+}
+
+table is_cause(previous: Str, standing: Str, is_carer: Bool, before: Known, after: Known) -> Bool {
+  _                    | "definite shortfall" | true  | _       | :absent => true
+  _                    | "definite shortfall" | false | _       | :there  => true
+  "definite shortfall" | _                    | true  | :absent | _       => true
+  "definite shortfall" | _                    | false | :there  | _       => true
+  "meets its ratio"    | "possible shortfall" | true  | :there  | _       => true
+  "meets its ratio"    | "possible shortfall" | false | :absent | _       => true
+  _                    | _                    | _     | _       | _       => false
+}
+
+fn spare_text(acted: Acted, room: Str, minute: Int, is_strict: Bool) -> Text {
+  var offers = List<Text>(), doubtful = List<Text>(), rivals = List<Text>()
+  for other in room_names.filter(name => name != room) {
+    view = view_of(acted, other, minute, is_strict)
+    count = carers_in(view.certain) - view.needed(view.possible)
+    names = view.certain.filter(actor => actor.is_carer()).map(actor => actor.label)
+    choice = if count < names.size { "any {count} of " } else { "" }
+    if count > 0 { offers.push("{other}: {choice}{names.join(", ")}") }
+    if carers_in(view.possible) > view.needed(view.certain) { doubtful.push(other) }
+    if count < 0 { rivals.push(other) }
+  }
+
+  if doubtful.is_empty() { return "nobody" }
+  if offers.is_empty() {
+    return "nobody for certain (records missing in {doubtful.join(", ")})"
+  }
+
+  offers.join("; ")
+    + if rivals.is_empty() { "" } else { " (may also be needed in {rivals.join(", ")})" }
+}
+
+// The minutes of a span such as 00:05-24:00, but for those in which nothing can happen.
+fn minutes_in(span: Str) -> List<Int> {
+  (from, until) = (minute_of(span), minute_of(span[6..]))
+  List
+    .filled_by(until - from, offset => from + offset)
+    .filter(minute => minute <= last_minute or minute == until - 1)
+}
+
+test "each shortfall has the right verdict, causes, counts and spare carers" (
+  seed: Int,
+  is_careless: Bool,
+  is_strict: Bool,
+) {
+  acted = act_out(seed, is_careless)
+  today = rebuilt(acted, is_strict)
+  text = report.whole_day(today, of(today))
+  var standings = List<Text>(), starts = List<Int>()
+  for block in text.split_text("\n\n") {
+    lines = block.lines()
+    if not lines[0].ends_with(" shortfall") { continue }
+    (room, some(span)) = lines[0].cut_text(", ") else panic("a heading has a span")
+    (from, until) = (minute_of(span), minute_of(span[6..]))
+    previous = view_of(acted, room, from - 1, is_strict).standing()
+    standing = view_of(acted, room, from, is_strict).standing()
+    expect span[11..] == " ({(until - from).with_noun("minute")}): {standing}"
+    expect standing != previous
+    standings.push(standing)
+    starts.push(from)
+
+    causes = lines.filter(line => line.starts_with("  {lead_after(previous)}: "))
+    expect not causes.is_empty()
+    expect named_in(acted, causes, from) == changed(acted, room, from, (actor, before, after) => {
+      is_cause(previous, standing, actor.is_carer(), before, after)
+    })
+
+    // The rows fill the shortfall, end to end.
+    var reached = from
+    for row in lines[causes.size + 2..].map(line => cells(line)) {
+      expect minute_of(row[0]) == reached
+      reached = minute_of(row[0][6..])
+      for minute in minutes_in(row[0]) {
+        view = view_of(acted, room, minute, is_strict)
+        expect view.standing() == standing
+        expect row[1..] == view.counts() + [spare_text(acted, room, minute, is_strict)]
+      }
+    }
+
+    expect reached == until
+    expect until == 1440 or view_of(acted, room, until, is_strict).standing() != standing
+  }
+
+  expect starts.is_sorted()
+  tallies = ["definite shortfall", "possible shortfall"].map(
+    standing => standings.count(each => each == standing).with_noun(standing)
+  )
+  expect text.lines()[1] == tallies.join(", ")
+}
+
+table mark(standing: Str) -> Str {
+  "definite shortfall" => "YES"
+  "possible shortfall" => "maybe"
+  else                 => ""
+}
+
+test "a room's table has each change, with its counts and whom it's about" (
+  seed: Int,
+  is_careless: Bool,
+  is_strict: Bool,
+) {
+  acted = act_out(seed, is_careless)
+  today = rebuilt(acted, is_strict)
+  text = report.whole_day(today, of(today))
+  tables = (text.cut_text("ROOM BY ROOM\n\n").1 else panic("a title")).split_text("\n\n").list()
+  expect tables.size == room_names.size
+  for at, room in room_names {
+    lines = tables[at].lines()
+    expect lines[0] == if lines.size == 1 { "{room}: nobody was recorded here." } else { room }
+    var next = min(2, lines.size)
+    for minute in 0..=last_minute {
+      actors = changed(acted, room, minute, (_, _, _) => true)
+      if actors.is_empty() { continue }
+      view = view_of(acted, room, minute, is_strict)
+      row = cells(lines[next])
+      expected = [time_text(minute)] + view.counts() + ["{mark(view.standing())}"]
+      expect row[..row.size - 1] == expected.filter(cell => not cell.is_empty())
+
+      // A row goes on for as long as the first column is blank.
+      first = next
+      next += 1
+      while next < lines.size and lines[next].starts_with("   ") { next += 1 }
+      expect named_in(acted, lines[first..next], minute) == actors
+    }
+
+    expect next == lines.size
   }
 }
