@@ -68,6 +68,26 @@ test "every line that can't be read is reported" {
     ]
 }
 
+test "each verb is read only for those whom it suits, and with a room only if it takes one" {
+  for_anyone = ["arrive Garden", "move Garden", "seen Garden", "gone"]
+  (name, their_own) = each(
+    ("Malar", ["break", "back", "back Garden", "leave"]),
+    ("Kavin", ["feed", "fed", "fed Garden", "pickup"]),
+  )
+  words = each(Verb.all).name + each("", " Garden")
+  creche = register.parse(sample.register_text)
+  lines = typed.lines("08:00 {words}: {name}")
+  if for_anyone.has(words) or their_own.has(words) {
+    expect read(creche, lines) succeeds
+  } else {
+    expect read(creche, lines) fails typed.Problems { .. }
+  }
+}
+
+test "a time with nothing after it is refused" {
+  expect problems_in("07:00") == ["1: a colon is missing"]
+}
+
 test "each person's first contradiction is reported" {
   expect problems_in("""
     07:00 arrive Babies: Kavin, Nila, Amal, Ravi, Ravi

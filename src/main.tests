@@ -178,6 +178,31 @@ test "--at names everyone in each room, and still flags missing pickups" with sc
   })
 }
 
+test "any one finding gives exit code 1, even with --at for a time when all was well"
+    with scenarios {
+  (entries, summary) = each(
+    (
+      "08:00 break: Malar\n08:10 back: Malar",
+      "1 definite shortfall, 0 possible shortfalls\n0 missing pickups, 0 other",
+    ),
+    (
+      "08:00 arrive Babies: Nila\n09:00 gone: Nila",
+      "0 definite shortfalls, 0 possible shortfalls\n1 missing pickup, 0 other",
+    ),
+    (
+      "08:00 fed: Kavin",
+      "0 definite shortfalls, 0 possible shortfalls\n0 missing pickups, 1 other",
+    ),
+  )
+  with_tool(() => {
+    write_file("log", "{good_log}\n{entries}")
+    result = run_command("creche log")
+    expect result.exit_code == 1 and result.stdout.contains(summary)
+    expect run_command("creche log --at 07:00").exit_code == 1
+    expect run_command("creche good --at 07:00").exit_code == 0
+  })
+}
+
 const example_register: [u8] = embed "../example/register.txt"
 const example_day: [u8] = embed "../example/day.txt"
 const example_report: [u8] = embed "../example/report.txt"
