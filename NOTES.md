@@ -41,5 +41,7 @@ SPEC.md is a short brief, so these were decided here. The crèche should confirm
   time, or may have been, the row says so.
 - A child moves to the next ratio on the day that they reach its age. If that month has no such day,
   it's the 1st of the next. A child who attends and fits no ratio is refused.
+- A comment ends at anything that an editor may show as a line break, such as a lone CR or U+2028.
+  Line numbers count only LF and CR LF.
 - No two people in the register may share a name.
 - With `--at`, the exit code is still for the whole day.

@@ -24,8 +24,7 @@ pub fn lines(text: Str) -> List<Line> {
 
   var found = List<Line>()
   for at, line in text.lines() {
-    // A lone CR would hide a line in the comment before it.
-    for piece in line.split('\r') {
+    for piece in shown_lines(line) {
       words = unicode.words(piece.cut('#').0).join(" ")
       if words.is_empty() { continue }
       found.push(Line { number: at + 1, text: printf.replace_control_chars(words) })
@@ -33,6 +32,15 @@ pub fn lines(text: Str) -> List<Line> {
   }
 
   found
+}
+
+// An editor may start a new line at any of these, so a comment mustn't hide what follows one.
+const other_line_breaks: List<Text> = ["\u{b}", "\u{c}", "\u{85}", "\u{2028}", "\u{2029}"]
+
+fn shown_lines(line: Str) -> List<Text> {
+  var text = "{line}"
+  for line_break in other_line_breaks { text = text.replace(line_break, "\r") }
+  text.split('\r').map(piece => "{piece}")
 }
 
 // Splits `some words: a value` into the words and the value.
@@ -60,3 +68,8 @@ pub fn refuse_any(problems: [Problem]) {
 
 expect lines("\u{feff}a \t b # c\r\n\n # d\re").map(line => (line.number, line.text))
   == [(1, "a b"), (3, "e")]
+
+test "a comment ends at any line break that an editor may show" {
+  line_break = each("\r", "\u{b}", "\u{c}", "\u{85}", "\u{2028}", "\u{2029}")
+  expect lines("a # b{line_break}c").map(line => (line.number, line.text)) == [(1, "a"), (1, "c")]
+}
