@@ -121,6 +121,18 @@ proof fn truth_is_in_range(rule: Rule, occupants: [Occupant], stayed: Set<Size>)
   claim carers_among(certain) <= carers_among(present) <= carers_among(occupants)
 }
 
+// Whoever stayed, the true counts are within the ranges.
+pub proof fn ranges_hold_whoever_stayed(rule: Rule, occupants: [Occupant], stayed: Set<Size>) {
+  spec present = really_present(occupants, stayed)
+  spec found = staffing(rule, occupants)
+  claim found.children.least <= children_among(present) <= found.children.most
+  claim found.carers.least <= carers_among(present) <= found.carers.most
+  claim are_enough(rule, found.needed.most, present)
+  claim not are_enough(rule, found.needed.least - 1, present)
+
+  truth_is_in_range(rule, occupants, stayed)
+}
+
 // Whoever stayed, a room that's called definitely short was short, and one that passes wasn't.
 pub proof fn verdict_holds_whoever_stayed(rule: Rule, occupants: [Occupant], stayed: Set<Size>) {
   spec present = really_present(occupants, stayed)

@@ -22,16 +22,27 @@ pub fn lines(text: Str) -> List<Line> {
     every j in 0..i { result[j].number <= result[i].number }
   }
 
+  // None is skipped.
+  claim every at, line in text.lines() {
+    every piece in shown_lines(line) {
+      content(piece).is_empty()
+        or any kept in result { kept.number == at + 1 and kept.text == content(piece) }
+    }
+  }
+
   var found = List<Line>()
   for at, line in text.lines() {
     for piece in shown_lines(line) {
-      words = unicode.words(piece.cut('#').0).join(" ")
-      if words.is_empty() { continue }
-      found.push(Line { number: at + 1, text: printf.replace_control_chars(words) })
+      words = content(piece)
+      if not words.is_empty() { found.push(Line { number: at + 1, text: words }) }
     }
   }
 
   found
+}
+
+fn content(line: Str) -> Text {
+  printf.replace_control_chars(unicode.words(line.cut('#').0).join(" "))
 }
 
 // An editor may start a new line at any of these, so a comment mustn't hide what follows one.
@@ -50,6 +61,11 @@ pub fn split(text: Str) -> (Str, Str) {
 }
 
 pub fn names(list: Str) -> List<Str> {
+  claim if succeeds { result.size == list.parts(',').size }
+  claim if succeeds {
+    every at, name in result { name == list.parts(',')[at].trim() and name.size > 0 }
+  }
+
   found = list.split(',').map(name => name.trim())
   if found.any(name => name.is_empty()) { fail mistake("a name is missing") }
   found
