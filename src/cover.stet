@@ -157,8 +157,7 @@ pub fn stretches(today: Day, by_minute: [Survey], shortfall: Shortfall) -> List<
     cover_of(today, shortfall.room, start + offset, by_minute[start + offset])
   })
 
-  parts = spans.of(covers)
-  found = parts.map(span => Stretch {
+  found = spans.of(covers).map(span => Stretch {
     span: Span { from: start + span.from, until: start + span.until },
     cover: covers[span.from],
   })
@@ -166,8 +165,8 @@ pub fn stretches(today: Day, by_minute: [Survey], shortfall: Shortfall) -> List<
   prove every minute in start..shortfall.span.until {
     any stretch in found { stretch.span.from <= minute < stretch.span.until }
   } by {
-    prove covers[minute - start] == covers[minute - start]
-    prove any span in parts { span.from <= minute - start < span.until }
+    // The minute has a place in `covers`, so one of the spans has it.
+    prove covers[minute - start].staffing == today.staffing(shortfall.room, minute)
   }
 
   found

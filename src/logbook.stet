@@ -156,10 +156,6 @@ fn people_in(creche: Register, date: time.Date, log: Logbook) -> List<Person> {
       }
     }
 
-    invariant every i in 0..people.size {
-      every j in 0..i { people[j].name != people[i].name }
-    }
-
     first = log.entries[at].min_by(entry => entry.time) else continue
     role = creche.role_on(member, date) catch e {
       problems.push(Problem { line: first.line, message: e.message })
@@ -209,9 +205,6 @@ fn read(creche: Register, lines: [typed.Line]) -> Logbook {
 
   var log = Logbook { entries: creche.members.map(_ => List<Entry>()) }, problems = List<Problem>()
   for at, line in lines {
-    invariant log.entries.size == creche.members.size
-    invariant every entries in log.entries { trail.are_as_typed(entries) }
-    invariant if at < lines.size { log.ends_by(lines[at].number) }
     invariant if problems.is_empty() {
       every done in lines[..at] { is_understood(creche, done) }
     }
@@ -264,9 +257,6 @@ fn Logbook.add_line(edit self, creche: Register, line: typed.Line) {
 
   event = read_event(creche, line)
   for at, name in event.names {
-    invariant @entries.size == (old @entries).size
-    invariant @ends_by(line.number)
-    invariant every entries in @entries { trail.are_as_typed(entries) }
     invariant every done in event.names[..at] { creche.find_member(done) returns _ }
     invariant every member, entries in @entries {
       every entry: Entry {

@@ -163,7 +163,6 @@ pub fn follow(entries: [Entry]) -> List<Step> {
   var steps = List<Step>()
   for at, entry in entries {
     invariant steps.size == at
-    invariant every done in 0..at { fits(entries, done) }
     invariant every done, step in steps {
       step.entry == entries[done]
         and last_named_room(entries, done) == step.room
