@@ -10,6 +10,7 @@ pub type Person {
   pub readonly steps: List<trail.Step>,
 }
   claim trail.are_steps_of(@steps, @entries()) and trail.are_in_order(@entries())
+  claim every at in 0..@steps.size { trail.fits(@entries(), at) }
 
 // Takes their entries in the order typed. Fails at the first that contradicts the others.
 pub fn Person.new(name: Str, role: ratios.Role, typed: [Entry]) -> Person {
