@@ -65,20 +65,40 @@ the day ends. `seen` and `gone` narrow that range from either end.
 ## What's proved, and what's only tested
 These are proved for every day that the program has read and accepted:
 
-- No child or carer is counted in two rooms in the same minute, even as a "maybe", or twice in one.
-- If a child has no pickup before they arrive again, are found gone or the log ends, they're on the
-  list of missing pickups. From their last entry until then, they count as a "maybe" in their room.
-- Whichever of the "maybe" people were really there, a room was short in every minute of a definite
-  shortfall, and met its ratio in every minute that's in no shortfall. A shortfall is called
-  possible only if it could have gone either way.
-- A carer who's called spare was certainly in their room, and it would still meet its ratio without
-  as many carers as it offers, whichever of the "maybe" people were there.
+- **No entry is lost.** Every name on every line of the log gets that line's entry, and nobody gets
+  any other. Each person's entries are in order of time, and of line within a minute, and none
+  contradicts those before it.
+- **Where everyone is.** A person is where their latest entry left them. If a departure, or either
+  end of a break or a feeding visit, is missing after it, they're a "maybe" in that room from the
+  next minute until their next entry or the end of the day.
+- **Nobody is in two rooms** in the same minute, even as a "maybe", or counted twice in one.
+- **Missing pickups.** A child is on that list if, and only if, they have no pickup before they
+  arrive again, are found gone or the log ends. The other missing records are just as exact.
+- **A child's ratio** is that of the youngest age that they're under on the day.
+- **Shortfalls.** Whichever of the "maybe" people were really there, the counts were within their
+  ranges, a room was short in every minute of a definite shortfall, and it met its ratio in every
+  minute that's in no shortfall. A shortfall is called possible only if it could have gone either
+  way.
+- **What began one.** Every shortfall has a cause. Its causes are just the people who, in its first
+  minute, came, went or changed between certain and "maybe" in a way that pushes the room toward
+  its new verdict.
+- **Spare carers.** In every minute of a shortfall's row, a carer who's called spare was certainly
+  in another room, which would still meet its ratio without as many carers as it offers, whichever
+  of the "maybe" people were there. Every room that certainly had someone to spare is listed.
 
-The rest is only tested: reading the files, which logs are refused, handing each person their
-entries in order, where someone is when their records are complete, a child's ratio from their age,
-what began a shortfall, matching the spare carers to a shortfall's minutes, and the printed words
-and counts. One test acts out random days, leaves records out, and holds the printed report to what
-really happened. A day with 1,800 people and 21,000 entries takes about 3 seconds.
+The proofs start once a line has been cut into its parts, and stop before anything is put into
+words. They don't show that a run finishes: indexes and sums are checked at run time, and one that
+failed would stop the program with no report. These are only tested:
+
+- Reading the register, and finding a log line's comment, date, time, verb, room and list of names.
+- That a good log is accepted, and what a refusal says.
+- A child's age in months, as when a month lacks their day of birth.
+- All that's printed, including the room tables and `--at`, and the exit code.
+
+For the printing, tests act out random days, leave records out and shuffle the lines. They hold the
+report's missing records, shortfalls, causes, counts, spare carers and room tables, and `--at`, to
+what really happened. The wording of what each person did is tested only by examples. A day with
+1,800 people and 21,000 entries takes about 3 seconds.
 
 A break or a move that the log doesn't mention at all can't be found. [NOTES.md](NOTES.md) has the
 questions that the crèche should confirm.
