@@ -105,3 +105,11 @@ test "the rule for mixed ages is shares, unless one line says otherwise" {
   expect problems_in("mixed ages: oldest\nmixed ages: shares")
     == ["1: mixed ages is either shares or strictest", "2: there's already a rule for mixed ages"]
 }
+
+test "a zero-width space doesn't make a second Malar" {
+  expect problems_in("carers: Malar, Malar\u{200b}").size == 1
+}
+
+test "a Sinhala name is found with or without its joiner" {
+  expect parse(text).find_member(parse(text).members[2].name.replace("\u{200d}", "")) == 2
+}
