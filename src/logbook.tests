@@ -108,3 +108,41 @@ test "each person's first contradiction is reported" {
 test "a log needs a date" {
   expect rebuild(register.parse(sample.register_text), "") fails typed.Problems { .. }
 }
+
+// Characters that take no space on the screen: soft hyphens, joiners, direction marks and the like.
+const invisible_ranges: List<(u32, u32)> = [
+  (0xad, 0xad),
+  (0x34f, 0x34f),
+  (0x61c, 0x61c),
+  (0x200b, 0x200f),
+  (0x202a, 0x202e),
+  (0x2060, 0x2064),
+  (0x2066, 0x2069),
+  (0xfe00, 0xfe0f),
+  (0xfeff, 0xfeff),
+]
+
+// Each pick puts one invisible character somewhere in the name.
+fn disguised(name: Str, picks: [(u8, u8, u8)]) -> Text {
+  var chars = name.char_list()
+  for (place, range, offset) in picks {
+    (first, last) = invisible_ranges[Int(range) % invisible_ranges.size]
+    char = Char.of(first + u32(offset) % (last - first + 1)) else panic("it's a character")
+    chars.insert(Int(place) % (chars.size + 1), char)
+  }
+
+  chars.map(char => "{char}").join("")
+}
+
+test "names that look the same are one person or one room, in both files" (
+  in_register: List<(u8, u8, u8)>,
+  in_log: List<(u8, u8, u8)>,
+) {
+  name = each("Malar", "Devi S", "கோபி", "கே\u{bbe}பி", "ශ්රියා")
+  (first, second) = (disguised(name, in_register), disguised(name, in_log))
+  expect register.parse("{each("carers", "rooms")}: {first}, {second}") fails typed.Problems { .. }
+
+  creche = register.parse("rooms: Garden, {first}\ncarers: Rani, {first}")
+  rebuilt = rebuild(creche, "date: 2027-01-07\n07:00 arrive {second}: {second}")
+  expect names_in(rebuilt, 1, "07:00") == creche.members[1].name
+}
