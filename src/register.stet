@@ -1,6 +1,5 @@
 // Reads the register: the crèche's rooms, ratios, carers and children.
 import time
-import unicode
 import ./ratios { Parts }
 import ./trail { Room }
 import ./typed { Problem, mistake }
@@ -24,9 +23,9 @@ pub type Register {
   claim every band in @bands { @rule.whole % band.per_carer == 0 }
 
   // A name leads to the one member who has it.
-  claim every at, member in @members { @member_by_key.get(unicode.name_key(member.name)) == at }
+  claim every at, member in @members { @member_by_key.get(typed.name_key(member.name)) == at }
   claim every key, at in @member_by_key {
-    at < @members.size and unicode.name_key(@members[at].name) == key
+    at < @members.size and typed.name_key(@members[at].name) == key
   }
 
 pub fn parse(text: Str) -> Register {
@@ -85,14 +84,14 @@ fn Register.set_mixed_ages(edit self, word: Str) {
 }
 
 fn Register.add_room(edit self, name: Str) {
-  key = unicode.name_key(name)
+  key = typed.name_key(name)
   if @room_by_key.has(key) { fail mistake("there's already a room called {name}") }
   @room_by_key[key] = @rooms.size
   @rooms.push(name)
 }
 
 fn Register.add_member(edit self, name: Str, born: time.Date?) {
-  key = unicode.name_key(name)
+  key = typed.name_key(name)
   if @member_by_key.has(key) {
     fail mistake("there's already someone called {name}, so add an initial to tell them apart")
   }
@@ -113,18 +112,17 @@ fn Register.add_band(edit self, under_months: Int, per_carer: Parts) {
 }
 
 pub fn Register.find_room(self, name: Str) -> Room {
-  @room_by_key.get(unicode.name_key(name))
-    else fail mistake("the register has no room called {name}")
+  @room_by_key.get(typed.name_key(name)) else fail mistake("the register has no room called {name}")
 }
 
 // Returns a position in `members`.
 pub fn Register.find_member(self, name: Str) -> Size {
   claim if succeeds { result < @members.size }
   claim every at, member in @members {
-    (unicode.name_key(member.name) == unicode.name_key(name)) == (succeeds and result == at)
+    (typed.name_key(member.name) == typed.name_key(name)) == (succeeds and result == at)
   }
 
-  @member_by_key.get(unicode.name_key(name))
+  @member_by_key.get(typed.name_key(name))
     else fail mistake("the register has nobody called {name}")
 }
 

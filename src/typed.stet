@@ -41,8 +41,23 @@ pub fn lines(text: Str) -> List<Line> {
   found
 }
 
+// Invisible characters are dropped, except for the joiners that shape Sinhala and Tamil letters.
 fn content(line: Str) -> Text {
-  printf.replace_control_chars(unicode.words(line.cut('#').0).join(" "))
+  shown = words_without(line.cut('#').0, char => {
+    unicode.is_default_ignorable(char) and char is not '\u{200c}' | '\u{200d}'
+  })
+
+  printf.replace_control_chars(shown)
+}
+
+// Two names have the same key if they differ only in capitals, spacing or what can't be seen.
+pub fn name_key(name: Str) -> Text {
+  unicode.name_key(words_without(name, unicode.is_default_ignorable))
+}
+
+// Returns the words that are left, with single spaces between them.
+fn words_without(text: Str, is_dropped: fn(Char) -> Bool) -> Text {
+  unicode.words(unicode.split_where(text, is_dropped).join("")).join(" ")
 }
 
 // An editor may start a new line at any of these, so a comment mustn't hide what follows one.
