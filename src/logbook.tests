@@ -146,3 +146,8 @@ test "names that look the same are one person or one room, in both files" (
   rebuilt = rebuild(creche, "date: 2027-01-07\n07:00 arrive {second}: {second}")
   expect names_in(rebuilt, 1, "07:00") == creche.members[1].name
 }
+
+test "a log whose lines end with a lone CR cites the line that's wrong" {
+  expect problems_in("07:00 arrive Babies: Kavin\r\r08:00 pickup: Kevin")
+    == ["3: the register has nobody called Kevin"]
+}
