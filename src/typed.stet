@@ -104,3 +104,14 @@ test "a comment ends at any line break that an editor may show" {
   line_break = each("\r", "\u{b}", "\u{c}", "\u{85}", "\u{2028}", "\u{2029}")
   expect lines("a # b{line_break}c").map(line => (line.number, line.text)) == [(1, "a"), (1, "c")]
 }
+
+test "a line's number is its place in the file, however each line ends" (typed: List<(u8, u8)>) {
+  var text = "", expected = List<(Size, Text)>()
+  for at, (kind, ending) in typed {
+    line = ["a", " ", "# b"][kind % 3]
+    text.add(line + ["\n", "\r\n", "\r"][ending % 3])
+    if line == "a" { expected.push((at + 1, line)) }
+  }
+
+  expect lines(text).map(line => (line.number, line.text)) == expected
+}
