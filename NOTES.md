@@ -42,7 +42,7 @@ SPEC.md is a short brief, so these were decided here. The crèche should confirm
 - A child moves to the next ratio on the day that they reach its age. If that month has no such day,
   it's the 1st of the next. A child who attends and fits no ratio is refused.
 - A comment ends at anything that an editor may show as a line break, such as a lone CR or U+2028.
-  Line numbers count only LF and CR LF.
+  Line numbers count LF, CR LF and a lone CR, and none of the others.
 - No two people in the register may share a name, and no two rooms. Invisible characters, such as a
   zero-width space or a Sinhala joiner, don't make a name different, in either file.
 - With `--at`, the exit code is still for the whole day.

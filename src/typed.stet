@@ -23,7 +23,7 @@ pub fn lines(text: Str) -> List<Line> {
   }
 
   // None is skipped.
-  claim every at, line in text.lines() {
+  claim every at, line in numbered_lines(text) {
     every piece in shown_lines(line) {
       content(piece).is_empty()
         or any kept in result { kept.number == at + 1 and kept.text == content(piece) }
@@ -31,7 +31,7 @@ pub fn lines(text: Str) -> List<Line> {
   }
 
   var found = List<Line>()
-  for at, line in text.lines() {
+  for at, line in numbered_lines(text) {
     for piece in shown_lines(line) {
       words = content(piece)
       if not words.is_empty() { found.push(Line { number: at + 1, text: words }) }
@@ -60,13 +60,14 @@ fn words_without(text: Str, is_dropped: fn(Char) -> Bool) -> Text {
   unicode.words(unicode.split_where(text, is_dropped).join("")).join(" ")
 }
 
-// An editor may start a new line at any of these, so a comment mustn't hide what follows one.
-const other_line_breaks: List<Text> = ["\u{b}", "\u{c}", "\u{85}", "\u{2028}", "\u{2029}"]
+// A line that has a number of its own ends with LF, CR LF or a lone CR.
+fn numbered_lines(text: Str) -> List<Text> {
+  text.replace("\r\n", "\n").replace("\r", "\n").lines().map(line => "{line}")
+}
 
-fn shown_lines(line: Str) -> List<Text> {
-  var text = "{line}"
-  for line_break in other_line_breaks { text = text.replace(line_break, "\r") }
-  text.split('\r').map(piece => "{piece}")
+// An editor may start a new line at any of these, so a comment mustn't hide what follows one.
+fn shown_lines(line: Str) -> List<Str> {
+  unicode.split_where(line, char => char is '\u{b}' | '\u{c}' | '\u{85}' | '\u{2028}' | '\u{2029}')
 }
 
 // Splits `some words: a value` into the words and the value.
@@ -98,11 +99,13 @@ pub fn refuse_any(problems: [Problem]) {
 }
 
 expect lines("\u{feff}a \t b # c\r\n\n # d\re").map(line => (line.number, line.text))
-  == [(1, "a b"), (3, "e")]
+  == [(1, "a b"), (4, "e")]
 
 test "a comment ends at any line break that an editor may show" {
   line_break = each("\r", "\u{b}", "\u{c}", "\u{85}", "\u{2028}", "\u{2029}")
-  expect lines("a # b{line_break}c").map(line => (line.number, line.text)) == [(1, "a"), (1, "c")]
+  second = if line_break == "\r" { 2 } else { 1 }
+  expect lines("a # b{line_break}c").map(line => (line.number, line.text))
+    == [(1, "a"), (second, "c")]
 }
 
 test "a line's number is its place in the file, however each line ends" (typed: List<(u8, u8)>) {
