@@ -151,3 +151,9 @@ test "a log whose lines end with a lone CR cites the line that's wrong" {
   expect problems_in("07:00 arrive Babies: Kavin\r\r08:00 pickup: Kevin")
     == ["3: the register has nobody called Kevin"]
 }
+
+test "a refusal doesn't put someone who is on a break in a room" {
+  on_a_break = "07:00 arrive Babies: Malar\n10:00 break: Malar"
+  expect problems_in("{on_a_break}\n11:00 {each("seen Garden", "move Babies")}: Malar")
+    == ["3: the log has Malar out of Babies at 11:00: is a return missing?"]
+}
