@@ -1,3 +1,4 @@
+import ./acting { Actor, act_out, room_names, time_text }
 import ./sample { day_of }
 
 // Those who may not be there have a question mark.
@@ -156,4 +157,33 @@ test "a refusal doesn't put someone who is on a break in a room" {
   on_a_break = "07:00 arrive Babies: Malar\n10:00 break: Malar"
   expect problems_in("{on_a_break}\n11:00 {each("seen Garden", "move Babies")}: Malar")
     == ["3: the log has Malar out of Babies at 11:00: is a return missing?"]
+}
+
+test "a refusal says where the log really has someone" (
+  seed: Int,
+  is_careless: Bool,
+  actor: Actor,
+) {
+  acted = act_out(seed, is_careless)
+  typed_acts = acted.acts[Int(actor)].filter(act => act.is_recorded)
+  for at, last in typed_acts {
+    minute = last.minute + 1
+    if typed_acts.get(at + 1) is some(next) and next.minute <= minute { continue }
+
+    // Each of these needs an unrecorded way into a room.
+    room = last.place.room()
+    other = room_names.first_where(name => name != room) else panic("there are three rooms")
+    (name, when) = (actor.label, time_text(minute))
+    for words in ["seen {other}", "move {if room.is_empty() { other[..] } else { room }}"] {
+      expected: Text = match last.place {
+        :home => "{name} isn't at the crèche at {when}:"
+        :out_of(_) => "the log has {name} out of {room} at {when}:"
+        :inside(_) if words.starts_with("seen") => "the log has {name} in {room} at {when}:"
+        :inside(_) => "{name}'s room is already {room} at {when}:"
+      }
+
+      problems = problems_in("{when} {words}: {name}\n{acted.log.cut('\n').1 else ""}")
+      expect problems.size == 1 and problems[0].starts_with("1: {expected}")
+    }
+  }
 }
