@@ -326,6 +326,8 @@ fn explain(creche: Register, name: Str, conflict: trail.Conflict) -> Text {
     :missing_move(room) => "the log has {name} in {creche.rooms[room]} at {at}: is a move missing?"
     :already_there(room) =>
       "{name}'s room is already {creche.rooms[room]} at {at}: is an earlier move missing?"
+    :missing_return(room) =>
+      "the log has {name} out of {creche.rooms[room]} at {at}: is a return missing?"
     :same_minute => "{name} has two entries at {at} that don't fit together in this order"
   }
 }

@@ -23,8 +23,13 @@ pub type Gap = departure | step_out | come_back
 // An entry, the room that the person is in or has just left, and the gap that follows it.
 pub data Step { entry: Entry, room: Room, gap: Gap? }
 
-// Why an entry can't follow the one before it. A room here is where the log has the person.
-pub type Reason = not_arrived | missing_move(Room) | already_there(Room) | same_minute
+// Why an entry can't follow the one before it. A room here is the one that they were last in.
+pub type Reason =
+  | not_arrived
+  | missing_move(Room)
+  | already_there(Room)
+  | missing_return(Room)
+  | same_minute
 
 pub data Conflict { entry: Entry, reason: Reason }
 
@@ -61,12 +66,15 @@ fn room_after(previous: Step?, entry: Entry) -> Room {
   last = previous else fail Conflict { entry, reason: :not_arrived }
   if last.entry.action.ends_stay() { fail Conflict { entry, reason: :not_arrived } }
 
-  match entry.action {
-    :seen(room) if room != last.room => fail Conflict { entry, reason: :missing_move(last.room) }
-    :move(room) if room == last.room => fail Conflict { entry, reason: :already_there(room) }
-    :move(room) | :come_back(some(room)) => room
-    else => last.room
+  reason: Reason = match entry.action {
+    :seen(room) if room != last.room => :missing_move(last.room)
+    :move(room) if room == last.room => :already_there(room)
+    :move(room) | :come_back(some(room)) => return room
+    else => return last.room
   }
+
+  is_out = last.entry.action is :step_out
+  fail Conflict { entry, reason: if is_out { :missing_return(last.room) } else { reason } }
 }
 
 pub spec fn are_as_typed(entries: [Entry]) -> Bool {
