@@ -133,3 +133,8 @@ test "a cause gives all of a person's entries in its minute, wherever they led" 
       "  Began when: Rani went off duty (line 6) and arrived in Garden (line 7)",
     ]
 }
+
+test "a room that someone passed through isn't said to have had nobody recorded" {
+  today = day_of("07:00 arrive Garden: Malar\n07:00 move Babies: Malar")
+  expect room_section(today, 2) == "\nGarden: nobody stayed here for as long as a minute.\n"
+}
