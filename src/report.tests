@@ -138,3 +138,19 @@ test "a room that someone passed through isn't said to have had nobody recorded"
   today = day_of("07:00 arrive Garden: Malar\n07:00 move Babies: Malar")
   expect room_section(today, 2) == "\nGarden: nobody stayed here for as long as a minute.\n"
 }
+
+test "a room is said to have had nobody recorded only if no line names it" (visits: List<u8>) {
+  rooms = ["Babies", "Toddlers", "Garden"]
+  var log = "", minute = 0
+  for visit in visits.first_items(6) {
+    (room, stay) = (rooms[visit % 3], Int(visit) / 3 % 2)
+    log.add("{clock.format(minute)} arrive {room}: Kavin\n")
+    minute += stay
+    log.add("{clock.format(minute)} pickup: Kavin\n")
+  }
+
+  today = day_of(log)
+  for room, name in rooms {
+    expect room_section(today, room).contains("nobody was recorded") == not log.contains(name)
+  }
+}
