@@ -155,7 +155,12 @@ fn room_section(today: Day, room: Room) -> Text {
     for event in events[1..] { rows.push(["", "", "", "", "", event]) }
   }
 
-  if rows.is_empty() { return "\n{today.rooms[room]}: nobody was recorded here.\n" }
+  if rows.is_empty() {
+    is_used = today.people.any(person => person.steps.any(step => step.room == room))
+    why = if is_used { "stayed here for as long as a minute" } else { "was recorded here" }
+    return "\n{today.rooms[room]}: nobody {why}.\n"
+  }
+
   "\n{today.rooms[room]}\n"
     + indented_table(["from", "children", "carers", "needed", "short?", "what changed"], rows)
 }
