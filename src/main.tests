@@ -1,5 +1,6 @@
 // These tests run the real main on a simulated machine.
 import server/scenarios { CommandResult, run_command, write_file }
+import ./acting { time_text }
 import ./sample
 
 const good_log = """
@@ -200,6 +201,45 @@ test "any one finding gives exit code 1, even with --at for a time when all was 
     expect result.exit_code == 1 and result.stdout.contains(summary)
     expect run_command("creche log --at 07:00").exit_code == 1
     expect run_command("creche good --at 07:00").exit_code == 0
+  })
+}
+
+// The room has just enough carers from the children's first birthday on.
+test "a room of any size is judged by the log's date, at any time of day" (
+  size: u8,
+  years: u8,
+  is_birthday: Bool,
+) with scenarios {
+  (count, year, start) = (Int(size) + 1, 2000 + Int(years), each(0, 750, 1438))
+  carers = List.filled_by(count, at => "C{at}").join(", ")
+  children = List.filled_by(2 * count, at => "K{at}").join(", ")
+  date = "{year + 1}-03-{if is_birthday { 15 } else { 14 }}"
+  (from, until) = (time_text(start), time_text(start + 1))
+  with_tool(() => {
+    write_file(
+      "register",
+      """
+        room: Big Room
+        ratio under 1 year: 1 per carer
+        ratio under 2 years: 2 per carer
+        carers: {carers}
+        child born {year}-03-15: {children}
+        """,
+    )
+    write_file(
+      "log",
+      """
+        date: {date}
+        {from} arrive Big Room: {carers}, {children}
+        {until} pickup: {children}
+        {until} leave: {carers}
+        """,
+    )
+    result = run_command("register log")
+    expect result.exit_code == if is_birthday { 0 } else { 1 }
+    expect result.stdout.starts_with("Carers and children on {date}\n")
+    shortfall_row = "{from}-{until} {2 * count} {count} {2 * count} nobody"
+    expect result.stdout.words().list().join(" ").contains(shortfall_row) == not is_birthday
   })
 }
 
