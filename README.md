@@ -21,8 +21,9 @@ names everyone in each room at one time.
       when         children  carers  needed  spare in another room
       07:40-08:05  4         1       2       Toddlers: any 1 of Devi, Rani
 
-A shortfall is **definite** if the room was short whatever happened in the gaps in the log, and
-**possible** if that depends on them. A count such as `2-3` is a range.
+Where a record is missing, the person is a "maybe" in the room that they were last in. A shortfall
+is **definite** if the room was short whichever of them were there, and **possible** if that depends
+on them. A count such as `2-3` is a range.
 
 The exit code is 0 if the day has no shortfall or missing record, 1 if it has, 2 if the input was
 refused, and 3 if the report couldn't be written.
@@ -59,6 +60,8 @@ the 24-hour clock:
 | `17:00 leave: Malar` | A carer went off duty. |
 | `17:00 gone: Kavin` | They had left by then, but nobody recorded when. It's still flagged. |
 
+One person's entries in the same minute have to be typed in the order that they happened.
+
 Someone with no departure counts as "maybe there" from their last entry until they arrive again or
 the day ends. `seen` and `gone` narrow that range from either end.
 
@@ -90,7 +93,9 @@ The proofs start once a line has been cut into its parts, and stop before anythi
 words. They don't show that a run finishes: indexes and sums are checked at run time, and one that
 failed would stop the program with no report. These are only tested:
 
-- Reading the register, and finding a log line's comment, date, time, verb, room and list of names.
+- Reading the register, and finding a log line's number, comment, date, time, verb, room and list of
+  names.
+- Which spellings count as the same name.
 - That a good log is accepted, and what a refusal says.
 - A child's age in months, as when a month lacks their day of birth.
 - All that's printed, including the room tables and `--at`, and the exit code.
@@ -100,5 +105,7 @@ report's missing records, shortfalls, causes, counts, spare carers and room tabl
 what really happened. The wording of what each person did is tested only by examples. A day with
 1,800 people and 21,000 entries takes about 3 seconds.
 
-A break or a move that the log doesn't mention at all can't be found. [NOTES.md](NOTES.md) has the
-questions that the crèche should confirm.
+All of this goes by the log. A break or a move that it doesn't mention at all can't be found, and
+nor can an unrecorded return to a different room. Two records that are left out can also hide each
+other, as a pickup and the next arrival do, or the end of one feeding visit and the start of the
+next. [NOTES.md](NOTES.md) has the questions that the crèche should confirm.
