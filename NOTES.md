@@ -1,31 +1,12 @@
 # Notes
 
 ## Open questions
-SPEC.md is a short brief, so these were decided here. The crèche should confirm them.
-
-1. **Does a child count during a feeding visit?** Here they don't: they're in their mother's care
-   until the visit ends, so their carer may be called spare meanwhile. The mother never counts as a
-   carer. If the child should still count, leave the visit out of the log.
-2. **How do ratios combine in a room of mixed ages?** Here each child takes their share of a carer,
-   and the total is rounded up, unless the register says `mixed ages: strictest`.
-3. **What if an arrival or a move went unrecorded?** The brief keeps a range only for a departure.
-   Here a log that shows such a hole is refused, with the line to mend, since guessing the room
-   could hide a shortfall, or count someone in two rooms.
-4. **Is there a grace period, or a least number of carers in a room?** Here there's neither. One
-   minute below the ratio is a shortfall, and a room with no children needs nobody.
-5. **If a return wasn't recorded, could it have been to another room?** Here the return is flagged,
-   but the person is a "maybe" only in the room that they left. If a baby really came back to
-   Toddlers, a carer there may wrongly be called spare. Making them a "maybe" in every room would be
-   safer, but would count them in two rooms at once.
-6. **How long can a feeding visit or a break last?** Here there's no limit. If the end of one visit
+1. **How long can a feeding visit or a break last?** Here there's no limit. If the end of one visit
    and the start of the next are both left out, `09:00 feed` and `14:20 fed` read as one visit. The
    child isn't counted for five hours, and nothing is flagged. With a limit, it could be.
-7. **What are the opening hours?** Here any time is accepted, on the 24-hour clock. A carer's
+2. **What are the opening hours?** Here any time is accepted, on the 24-hour clock. A carer's
    `1.00 arrive`, typed for 13:00, has her there all morning, which can hide a shortfall. With
    opening hours, that line could be refused.
-8. **Should a child who is too old for every ratio stop the whole report?** Here they do, as an older
-   sister who comes after school would, until the register has a ratio for them. They could instead
-   be flagged, and counted at the oldest ratio.
 
 ## Rules that must always hold
 1. No child or carer is counted in two rooms at once.
@@ -37,9 +18,16 @@ SPEC.md is a short brief, so these were decided here. The crèche should confirm
 5. Every minute in which a room was short, or may have been, is in a listed shortfall.
 6. No line is skipped. If one can't be understood, or contradicts another, there's no report.
 
-The gaps in rules 2 to 5 are those that the log shows, and each is in one room. See questions 5 and 6.
+The gaps in rules 2 to 5 are those that the log shows, and each is in one room.
 
 ## Other rules
+- A child on a feeding visit doesn't count, so their carer may be called spare meanwhile. The mother
+  never counts as a carer.
+- In a room of mixed ages, each child takes their share of a carer and the total is rounded up,
+  unless the register says `mixed ages: strictest`.
+- A log that shows an unrecorded arrival or move is refused, with the line to mend.
+- There's no grace period, and no least number of carers. One minute below the ratio is a shortfall,
+  and a room with no children needs nobody.
 - A room is judged once a minute, after all that minute's entries. So a handover within one minute
   is no shortfall, and a span such as 10:00-10:15 stops just before 10:15.
 - One person's entries in the same minute apply in the order typed. If a record would have to be
@@ -47,7 +35,8 @@ The gaps in rules 2 to 5 are those that the log shows, and each is in one room. 
 - An entry vouches for its own minute, and doubt starts in the next. So a break with no return can
   give a definite shortfall of one minute, and then a possible one.
 - If the start or the end of a break or a feeding visit is missing, that's flagged, and the person
-  may have been in the room that they were last in, and no other.
+  may have been in the room that they were last in, and no other. So an unrecorded return is to the
+  room that was left.
 - A carer with no departure is in doubt from their last entry, and so isn't called spare after it.
 - `gone` is refused for someone whose departure is already in the log, or who was already found gone.
 - The day runs from 00:00 to 24:00. There's no closing time, since that would assume a pickup.

@@ -106,6 +106,7 @@ what really happened. The wording of what each person did is tested only by exam
 1,800 people and 21,000 entries takes about 3 seconds.
 
 All of this goes by the log. A break or a move that it doesn't mention at all can't be found, and
-nor can an unrecorded return to a different room. Two records that are left out can also hide each
-other, as a pickup and the next arrival do, or the end of one feeding visit and the start of the
-next. [NOTES.md](NOTES.md) has the questions that the crèche should confirm.
+an unrecorded return is taken to be to the room that was left. If a baby really came back to
+Toddlers, a carer there may wrongly be called spare. Two records that are left out can also hide
+each other, as a pickup and the next arrival do, or the end of one feeding visit and the start of
+the next. [NOTES.md](NOTES.md) has the rest of the crèche's rules.
