@@ -4,6 +4,9 @@ pub const minutes_in_day = 24 * 60
 
 pub type Minute = Int where 0 <= it < minutes_in_day
 
+// How long something lasts, in minutes.
+pub type Length = Int where it >= 1
+
 // Reads a time on the 24-hour clock, such as 07:30, 7:30 or 7.30.
 pub fn parse(text: Str) -> Minute? {
   (hour_digits, rest) = if text.has('.') { text.cut('.') } else { text.cut(':') }
@@ -13,6 +16,13 @@ pub fn parse(text: Str) -> Minute? {
   minute = try minute_digits.parse_digits(10)
   if hour >= 24 or minute >= 60 { return none }
   Minute.of(hour * 60 + minute)
+}
+
+// Reads a length such as 45 minutes.
+pub fn parse_length(text: Str) -> Length? {
+  (digits, unit) = text.cut(' ')
+  if (try unit).lower_ascii() is not "minute" | "minutes" { return none }
+  Length.of(try digits.to_int())
 }
 
 // The end of the day is shown as 24:00.

@@ -55,8 +55,9 @@ test "bad input gets no report, and each message names its file and line" with s
       bad:2: "rooms:" isn't a time such as 07:30 or 14:05
 
       """)
-    expect run_command("bad good")
-      == refusal("bad:1: expected rooms, carers, child born DATE, ratio under AGE or mixed ages\n")
+    expect run_command("bad good") == refusal(
+      "bad:1: expected rooms, carers, child born DATE, ratio under AGE, mixed ages or longest feeding visit\n"
+    )
     expect run_command("creche undated")
       == refusal("undated: the log needs a line such as date: 2027-01-31\n")
     expect run_command("creche absent") == refusal("carers: absent: no such file or folder\n")

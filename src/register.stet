@@ -1,5 +1,6 @@
-// Reads the register: the crèche's rooms, ratios, carers and children.
+// Reads the register: the crèche's rooms, rules, carers and children.
 import time
+import ./clock
 import ./ratios { Parts }
 import ./trail { Room }
 import ./typed { Problem, mistake }
@@ -14,7 +15,8 @@ pub type Register {
   pub readonly rooms: List<Text> = [],
   pub readonly members: List<Member> = [],
   pub readonly rule: ratios.Rule = ratios.Rule { whole: 1 },
-  has_mixed_ages_line: Bool = false,
+  pub readonly longest_visit: clock.Length? = none,
+  settings_given: Set<Text> = Set(),
   bands: List<Band> = [],
   room_by_key: Map<Text, Room> = Map(),
   member_by_key: Map<Text, Size> = Map(),
@@ -51,7 +53,10 @@ fn Register.add_line(edit self, text: Str) {
     }
     ["ratio", "under", age, unit] => @add_band(parse_months(age, unit), parse_ratio(value))
     ["mixed", "ages"] => @set_mixed_ages(value)
-    else => fail mistake("expected rooms, carers, child born DATE, ratio under AGE or mixed ages")
+    ["longest", "feeding", "visit"] => @set_longest_visit(value)
+    else => fail mistake(
+      "expected rooms, carers, child born DATE, ratio under AGE, mixed ages or longest feeding visit"
+    )
   }
 }
 
@@ -76,11 +81,21 @@ fn parse_ratio(text: Str) -> Parts {
   fail mistake("expected a ratio such as 3 per carer")
 }
 
+// A second line for a setting is refused, even if the first couldn't be understood.
+fn Register.allow_once(edit self, setting: Str) {
+  if not @settings_given.add(setting) { fail mistake("there's already {setting}") }
+}
+
 fn Register.set_mixed_ages(edit self, word: Str) {
-  if @has_mixed_ages_line { fail mistake("there's already a rule for mixed ages") }
-  @has_mixed_ages_line = true
+  @allow_once("a rule for mixed ages")
   @rule.mixed_ages = ratios.MixedAges.from_name(word.lower_ascii())
     else fail mistake("mixed ages is either shares or strictest")
+}
+
+fn Register.set_longest_visit(edit self, text: Str) {
+  @allow_once("a longest feeding visit")
+  @longest_visit = clock.parse_length(text)
+    else fail mistake("expected a length such as 45 minutes, with a whole number from 1 up")
 }
 
 fn Register.add_room(edit self, name: Str) {

@@ -94,7 +94,7 @@ test "every bad line is reported" {
       "10: expected an age such as 18 months or 3 years",
       "11: expected a ratio such as 3 per carer",
       "12: the ratios are too large to add up exactly",
-      "13: expected rooms, carers, child born DATE, ratio under AGE or mixed ages",
+      "13: expected rooms, carers, child born DATE, ratio under AGE, mixed ages or longest feeding visit",
       "14: a colon is missing",
     ]
 }
@@ -104,6 +104,31 @@ test "the rule for mixed ages is shares, unless one line says otherwise" {
   expect parse("Mixed ages: Strictest").rule.mixed_ages == :strictest
   expect problems_in("mixed ages: oldest\nmixed ages: shares")
     == ["1: mixed ages is either shares or strictest", "2: there's already a rule for mixed ages"]
+}
+
+test "the longest feeding visit is any whole number of minutes from 1 up" (minutes: clock.Length) {
+  expect parse(text).longest_visit is none
+  unit = each("minute", "minutes", "MINUTES")
+  expect parse("Longest Feeding Visit: {minutes} {unit}").longest_visit == minutes
+}
+
+test "a longest feeding visit that can't be understood is refused, and so is a second one" {
+  value = each(
+    "0 minutes",
+    "-5 minutes",
+    "4.5 minutes",
+    "45",
+    "minutes",
+    "1 hour",
+    "45 minutes each",
+    "",
+    "99999999999999999999 minutes",
+  )
+  good = "longest feeding visit: 45 minutes"
+  second = "2: there's already a longest feeding visit"
+  expect problems_in("{good}\n{good}") == [second]
+  expect problems_in("longest feeding visit: {value}\n{good}")
+    == ["1: expected a length such as 45 minutes, with a whole number from 1 up", second]
 }
 
 test "a zero-width space doesn't make a second Malar" {
