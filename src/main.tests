@@ -244,6 +244,125 @@ test "a room of any size is judged by the log's date, at any time of day" (
   })
 }
 
+const small_register = """
+  rooms: Babies, Toddlers
+  ratio under 12 months: 3 per carer
+  ratio under 3 years: 5 per carer
+  carers: Malar, Devi, Rani
+  child born 2026-06-14: Kavin, Kayal, Nila, Amal
+  child born 2025-03-09: Ravi
+  """
+
+// `settings` starts on line 7 of the register.
+fn expect_day(settings: Str, log: Str, expected: CommandResult, options: Str = "") {
+  with_tool(() => {
+    write_file("register.txt", "{small_register}\n{settings}")
+    write_file("log.txt", log)
+    expect run_command("register.txt log.txt {options}") == expected
+  })
+}
+
+// Kavin's first return and his second start were left out.
+const two_visits_as_one = """
+  date: 2027-01-07
+  07:00 arrive Babies: Malar, Kavin, Kayal, Nila
+  09:00 feed: Kavin
+  10:00 arrive Babies: Amal
+  12:30 pickup: Amal
+  14:20 fed: Kavin
+  16:30 pickup: Kavin, Kayal, Nila
+  16:30 leave: Malar
+  """
+
+test "a feeding visit that's too long is flagged, and doesn't hide a shortfall" with scenarios {
+  stdout = """
+    Carers and children on 2027-01-07
+    0 definite shortfalls, 1 possible shortfall
+    0 missing pickups, 1 other missing record
+
+    OTHER MISSING RECORDS
+      Kavin (Babies): feeding visit from 09:00 (line 3) to 14:20 (line 6) is longer than 45 minutes. Records may be missing.
+
+    SHORTFALLS
+
+    Babies, 10:00-12:30 (150 minutes): possible shortfall
+      Began when: Amal arrived (line 4)
+      when         children  carers  needed  spare in another room
+      10:00-12:30  3-4       1       1-2     nobody
+
+    ROOM BY ROOM
+
+    Babies
+      from   children  carers  needed  short?  what changed
+      07:00  3         1       1               Malar, Kavin, Kayal, Nila arrived (line 2)
+      09:00  2         1       1               Kavin went out for a feeding visit (line 3)
+      09:01  2-3       1       1               Kavin may have come back (no return recorded after line 3)
+      10:00  3-4       1       1-2     maybe   Amal arrived (line 4)
+      12:30  2-3       1       1               Amal picked up (line 5)
+      14:20  3         1       1               Kavin came back from a feeding visit (line 6)
+      16:30  0         0       0               Malar went off duty (line 8)
+                                               Kavin, Kayal, Nila picked up (line 7)
+
+    Toddlers: nobody was recorded here.
+
+    """
+  expect_day("longest feeding visit: 45 minutes", two_visits_as_one, CommandResult {
+    exit_code: 1,
+    stdout,
+  })
+}
+
+test "nobody is spare on the strength of a visit that's a minute too long" with scenarios {
+  log = """
+    date: 2027-01-07
+    07:00 arrive Babies: Malar, Devi, Kavin, Kayal, Nila, Amal
+    07:00 arrive Toddlers: Rani, Ravi
+    09:00 feed: Kavin
+    09:20 break: Rani
+    09:35 back: Rani
+    09:46 fed Toddlers: Kavin
+    16:30 pickup: Kavin, Kayal, Nila, Amal, Ravi
+    16:30 leave: Malar, Devi, Rani
+    """
+  stdout = """
+    Carers and children on 2027-01-07
+    1 definite shortfall, 0 possible shortfalls
+    0 missing pickups, 1 other missing record
+
+    OTHER MISSING RECORDS
+      Kavin (Babies): feeding visit from 09:00 (line 4) to 09:46 (line 7) is longer than 45 minutes. Records may be missing.
+
+    SHORTFALLS
+
+    Toddlers, 09:20-09:35 (15 minutes): definite shortfall
+      Began when: Rani went out for a break (line 5)
+      when         children  carers  needed  spare in another room
+      09:20-09:35  1         0       1       nobody for certain (records missing in Babies)
+
+    ROOM BY ROOM
+
+    Babies
+      from   children  carers  needed  short?  what changed
+      07:00  4         2       2               Malar, Devi, Kavin, Kayal, Nila, Amal arrived (line 2)
+      09:00  3         2       1               Kavin went out for a feeding visit (line 4)
+      09:01  3-4       2       1-2             Kavin may have come back (no return recorded after line 4)
+      09:46  3         2       1               Kavin came back to Toddlers (line 7)
+      16:30  0         0       0               Malar, Devi went off duty (line 9)
+                                               Kayal, Nila, Amal picked up (line 8)
+
+    Toddlers
+      from   children  carers  needed  short?  what changed
+      07:00  1         1       1               Rani, Ravi arrived (line 3)
+      09:20  1         0       1       YES     Rani went out for a break (line 5)
+      09:35  1         1       1               Rani came back from a break (line 6)
+      09:46  2         1       1               Kavin came back from a feeding visit (line 7)
+      16:30  0         0       0               Rani went off duty (line 9)
+                                               Kavin, Ravi picked up (line 8)
+
+    """
+  expect_day("longest feeding visit: 45 minutes", log, CommandResult { exit_code: 1, stdout })
+}
+
 const example_register: [u8] = embed "../example/register.txt"
 const example_day: [u8] = embed "../example/day.txt"
 const example_report: [u8] = embed "../example/report.txt"
