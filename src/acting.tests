@@ -35,8 +35,19 @@ pub fn Place.room(self) -> Str {
 // Something that happened, and where it left the actor. `line` is 0 until it's typed.
 pub data Act { minute: Int, words: Text, place: Place, is_recorded: Bool, line: Int = 0 }
 
+// The longest feeding visit, in minutes. In this range a day has visits on both sides of it.
+pub type Limit = Int where 1 <= it <= 20
+
 // `acts` has a list for each actor, in the order that they happened.
-pub data Acted { log: Text, acts: List<List<Act>> }
+pub data Acted { log: Text, acts: List<List<Act>>, limit: Limit? }
+
+// Whether the two would read as one feeding visit that's over the limit.
+pub fn is_long_visit(start: Act, end: Act, limit: Limit?) -> Bool {
+  limit is some(minutes)
+    and start.words == "feed"
+    and end.words.starts_with("fed")
+    and end.minute > start.minute + minutes
+}
 
 pub fn time_text(minute: Int) -> Text { "{(minute / 60).zero_pad(2)}:{(minute % 60).zero_pad(2)}" }
 
@@ -103,10 +114,27 @@ fn acts_of(edit rng: random.Rng, actor: Actor, is_careless: Bool) -> List<Act> {
   acts
 }
 
-pub fn act_out(seed: Int, is_careless: Bool) -> Acted {
+// Leaves out the end of one visit and the start of the next, wherever the limit can show it.
+fn run_visits_together(edit acts: List<Act>, limit: Limit?) {
+  for at in 3..acts.size {
+    (start, back, again, end) = (acts[at - 3], acts[at - 2], acts[at - 1], acts[at])
+    if start.is_recorded
+        and end.is_recorded
+        and is_long_visit(start, end, limit)
+        and back.words == "fed"
+        and back.minute > start.minute
+        and again.words == "feed" {
+      acts[at - 2].is_recorded = false
+      acts[at - 1].is_recorded = false
+    }
+  }
+}
+
+pub fn act_out(seed: Int, is_careless: Bool, limit: Limit? = none) -> Acted {
   var rng = random.new(seed), acts = List<List<Act>>(), typing_order = List<(Actor, Int)>()
   for actor in Actor.all {
     acts.push(acts_of(edit rng, actor, is_careless))
+    if is_careless { run_visits_together(edit acts[Int(actor)], limit) }
     for act in acts[Int(actor)] {
       if act.is_recorded { typing_order.push((actor, act.minute)) }
     }
@@ -123,7 +151,7 @@ pub fn act_out(seed: Int, is_careless: Bool) -> Acted {
     log.add("{time_text(minute)} {act.words}: {actor.label}\n")
   }
 
-  Acted { log, acts }
+  Acted { log, acts, limit }
 }
 
 // Who was really in the room.
@@ -131,6 +159,13 @@ pub fn Acted.actors_in(self, room: Str, minute: Int) -> List<Actor> {
   Actor.all.filter(actor => {
     @acts[Int(actor)].last_where(act => act.minute <= minute)?.place == Place.inside(room)
   })
+}
+
+// Whether records were left out after act `at`, or the limit says that they may have been.
+pub fn Acted.is_in_doubt_after(self, actor: Actor, at: Int) -> Bool {
+  acts = @acts[Int(actor)][..]
+  next = acts.get(at + 1) else return false
+  not next.is_recorded or is_long_visit(acts[at], next, @limit)
 }
 
 pub type Known = absent | maybe | there
@@ -141,7 +176,7 @@ pub fn Acted.known(self, actor: Actor, room: Str, minute: Int) -> Known {
   acts = @acts[Int(actor)][..]
   at = acts.find_last_where(act => act.is_recorded and act.minute <= minute) else return :absent
   if acts[at].place.room() != room { return :absent }
-  if acts[at].minute < minute and acts.get(at + 1)?.is_recorded == false { return :maybe }
+  if acts[at].minute < minute and @is_in_doubt_after(actor, at) { return :maybe }
   if acts[at].place is :inside(_) { :there } else { :absent }
 }
 
@@ -151,4 +186,17 @@ test "the days have `gone`, one actor's entries in the same minute, and lines ou
   typed = days.flat_map(acted => acted.acts).map(acts => acts.filter(act => act.is_recorded))
   expect typed.any(acts => acts.chunks_by(act => act.minute).any(same => same.size > 1))
   expect typed.any(acts => not acts.map(act => act.line).is_sorted())
+}
+
+test "with a limit, the days have two visits that read as one, and visits that are really long" {
+  lives = List.filled_by(20, seed => act_out(seed, true, 5)).flat_map(acted => acted.acts)
+  expect lives.any(acts => {
+    acts
+      .split_where(act => act.is_recorded)
+      .any(left_out => left_out.map(act => act.words) == ["fed", "feed"])
+  })
+
+  expect lives.any(
+    acts => acts.chunks(2).any(two => two.size == 2 and is_long_visit(two[0], two[1], 5))
+  )
 }

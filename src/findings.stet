@@ -3,6 +3,7 @@ import ./clock
 import ./day { Day, Person }
 import ./logbook
 import ./missing { Missing }
+import ./ratios
 import ./register { Register }
 import ./shortfalls { Shortfall }
 import ./trail { Entry }
@@ -115,4 +116,34 @@ pub proof fn no_child_is_forgotten(creche: Register, text: Str, child: Size, arr
       }
     }
   }
+}
+
+// The harm of a long visit: it passes unflagged, or the child is left out of their room's count, so
+// that a carer whom they may have needed is called spare.
+pub proof fn no_long_visit_is_trusted(creche: Register, text: Str, person: Size, at: Size) {
+  claim if logbook.rebuild(creche, text) returns today
+      and is_long_visit(creche, today, person, at) {
+    any record in of(today).other_missing { record.is_after(today, person, at) }
+  }
+
+  claim if logbook.rebuild(creche, text) returns today
+      and is_long_visit(creche, today, person, at) {
+    one = today.people[person]
+    every minute in one.steps[at].entry.time + 1..one.steps[at + 1].entry.time {
+      today.occupants(one.steps[at].room, minute)
+        .has(ratios.Occupant { person, role: one.role, is_certain: false })
+    }
+  }
+}
+
+// Whether a child's entry `at` starts a visit that their next ends, later than the register allows.
+spec fn is_long_visit(creche: Register, today: Day, person: Size, at: Size) -> Bool {
+  if person >= today.people.size { return false }
+  one = today.people[person]
+  one.role is :child(_)
+    and at + 1 < one.steps.size
+    and one.steps[at].entry.action is :step_out
+    and one.steps[at + 1].entry.action is :come_back(_)
+    and creche.longest_visit is some(longest)
+    and one.steps[at + 1].entry.time > one.steps[at].entry.time + longest
 }

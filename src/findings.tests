@@ -1,6 +1,6 @@
 // Holds the printed report to what really happened on an acted-out day. The model below shares no
 // code with the program.
-import ./acting { Act, Acted, Actor, Known, act_out, last_minute, room_names, time_text }
+import ./acting { Act, Acted, Actor, Known, Limit, act_out, last_minute, room_names, time_text }
 import ./logbook
 import ./register
 import ./report
@@ -37,11 +37,17 @@ fn check_offers(acted: Acted, cell: Str, minute: Int, is_strict: Bool) {
 
 fn rebuilt(acted: Acted, is_strict: Bool) -> Day {
   rule = if is_strict { "strictest" } else { "shares" }
-  logbook.rebuild(register.parse("{sample.register_text}\nmixed ages: {rule}"), acted.log)
+  limit = acted.limit.map(minutes => "longest feeding visit: {minutes} minutes") else ""
+  logbook.rebuild(register.parse("{sample.register_text}\nmixed ages: {rule}\n{limit}"), acted.log)
 }
 
-test "the report agrees with what really happened" (seed: Int, is_careless: Bool, is_strict: Bool) {
-  acted = act_out(seed, is_careless)
+test "the report agrees with what really happened" (
+  seed: Int,
+  is_careless: Bool,
+  is_strict: Bool,
+  limit: Limit?,
+) {
+  acted = act_out(seed, is_careless, limit)
   today = rebuilt(acted, is_strict)
   text = report.whole_day(today, of(today))
 
@@ -62,7 +68,7 @@ test "the report agrees with what really happened" (seed: Int, is_careless: Bool
     if not lines[0].ends_with(" shortfall") { continue }
     room = lines[0].cut(',').0
     is_definite = lines[0].ends_with("definite shortfall")
-    expect is_definite or is_careless
+    expect is_definite or is_careless or text.contains(" is longer than ")
     expect lines[1].contains(" when: ")
 
     for row in lines.map(line => line.trim()).filter(line => line[0].is_digit()) {
@@ -89,27 +95,30 @@ test "the report agrees with what really happened" (seed: Int, is_careless: Bool
 
 fn entry_text(act: Act) -> Text { "{time_text(act.minute)} (line {act.line})" }
 
+fn missing_text(acted: Acted, last: Act, left_out: [Act], next: Act?) -> Text {
+  if next is some(end) and acted.limit is some(limit) and acting.is_long_visit(last, end, limit) {
+    return "feeding visit from {entry_text(last)} to {entry_text(end)} is longer than "
+      + "{limit.with_noun("minute")}. Records may be missing."
+  }
+
+  lack = "no {record_name(left_out[left_out.size - 1].words)} recorded"
+  match next {
+    some(end) => "{lack} between {entry_text(last)} and {entry_text(end)}."
+    none => "{lack} after {entry_text(last)}. May still be there."
+  }
+}
+
 // Returns the section that should list the missing pickups, or the other missing records.
 fn missing_section(acted: Acted, title: Str, wants_pickups: Bool) -> Text {
   var lines = List<(Int, Text)>()
   for actor in Actor.all {
     acts = acted.acts[Int(actor)][..]
     for at, last in acts {
+      if not last.is_recorded or not acted.is_in_doubt_after(actor, at) { continue }
       left_out = acts[at + 1..].split_where(act => act.is_recorded)[0]
-      if not last.is_recorded or left_out.is_empty() { continue }
-      words = left_out[left_out.size - 1].words
-      if (words == "pickup") != wants_pickups { continue }
-      until: Text = match acts.get(at + 1 + left_out.size) {
-        some(next) => "between {entry_text(last)} and {entry_text(next)}."
-        none => "after {entry_text(last)}. May still be there."
-      }
-
-      lines.push(
-        (
-          last.minute,
-          "  {actor.label} ({last.place.room()}): no {record_name(words)} recorded {until}\n",
-        )
-      )
+      if (left_out.last()?.words == "pickup") != wants_pickups { continue }
+      what = missing_text(acted, last, left_out, acts.get(at + 1 + left_out.size))
+      lines.push((last.minute, "  {actor.label} ({last.place.room()}): {what}\n"))
     }
   }
 
@@ -127,14 +136,18 @@ table record_name(words: Str) -> Str {
   else     => "such record"
 }
 
-test "the missing records are just those that were left out" (seed: Int, is_careless: Bool) {
-  acted = act_out(seed, is_careless)
+test "the missing records are just those that were left out, and the visits that are too long" (
+  seed: Int,
+  is_careless: Bool,
+  limit: Limit?,
+) {
+  acted = act_out(seed, is_careless, limit)
   today = rebuilt(acted, false)
   text = report.whole_day(today, of(today))
   pickups = missing_section(acted, "MISSING PICKUPS", true)
   others = missing_section(acted, "OTHER MISSING RECORDS", false)
-  pickup_count = pickups.count(" recorded ").with_noun("missing pickup")
-  other_count = others.count(" recorded ").with_noun("other missing record")
+  pickup_count = pickups.count("): ").with_noun("missing pickup")
+  other_count = others.count("): ").with_noun("other missing record")
   top = text.cut_text("\nROOM BY ROOM").0.cut_text("\nSHORTFALLS").0
   expect top.ends_with("\n{pickup_count}, {other_count}\n{pickups}{others}")
 }
@@ -181,8 +194,9 @@ test "--at names those who were there, and only those who may have been" (
   seed: Int,
   is_careless: Bool,
   is_strict: Bool,
+  limit: Limit?,
 ) {
-  acted = act_out(seed, is_careless)
+  acted = act_out(seed, is_careless, limit)
   today = rebuilt(acted, is_strict)
   found = of(today)
   pickups = missing_section(acted, "MISSING PICKUPS IN THE WHOLE DAY", true)
@@ -298,8 +312,9 @@ test "each shortfall has the right verdict, causes, counts and spare carers" (
   seed: Int,
   is_careless: Bool,
   is_strict: Bool,
+  limit: Limit?,
 ) {
-  acted = act_out(seed, is_careless)
+  acted = act_out(seed, is_careless, limit)
   today = rebuilt(acted, is_strict)
   text = report.whole_day(today, of(today))
   var standings = List<Text>(), starts = List<Int>()
@@ -354,8 +369,9 @@ test "a room's table has each change, with its counts and whom it's about" (
   seed: Int,
   is_careless: Bool,
   is_strict: Bool,
+  limit: Limit?,
 ) {
-  acted = act_out(seed, is_careless)
+  acted = act_out(seed, is_careless, limit)
   today = rebuilt(acted, is_strict)
   text = report.whole_day(today, of(today))
   tables = (text.cut_text("ROOM BY ROOM\n\n").1 else panic("a title")).split_text("\n\n").list()
