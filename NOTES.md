@@ -1,10 +1,7 @@
 # Notes
 
 ## Open questions
-1. **How long can a feeding visit or a break last?** Here there's no limit. If the end of one visit
-   and the start of the next are both left out, `09:00 feed` and `14:20 fed` read as one visit. The
-   child isn't counted for five hours, and nothing is flagged. With a limit, it could be.
-2. **What are the opening hours?** Here any time is accepted, on the 24-hour clock. A carer's
+1. **What are the opening hours?** Here any time is accepted, on the 24-hour clock. A carer's
    `1.00 arrive`, typed for 13:00, has her there all morning, which can hide a shortfall. With
    opening hours, that line could be refused.
 
@@ -17,6 +14,8 @@
 4. A shortfall is called definite only if the room was short whatever happened in those gaps.
 5. Every minute in which a room was short, or may have been, is in a listed shortfall.
 6. No line is skipped. If one can't be understood, or contradicts another, there's no report.
+7. A feeding visit that's longer than the register allows is always flagged, and no carer is called
+   spare on the strength of it.
 
 The gaps in rules 2 to 5 are those that the log shows, and each is in one room.
 
@@ -37,6 +36,10 @@ The gaps in rules 2 to 5 are those that the log shows, and each is in one room.
 - If the start or the end of a break or a feeding visit is missing, that's flagged, and the person
   may have been in the room that they were last in, and no other. So an unrecorded return is to the
   room that was left.
+- A feeding visit is too long if a child's `feed` is directly followed by their `fed` more than the
+  register's `longest feeding visit` later. It's treated as a visit with no recorded return, in the
+  room that they left even if the `fed` names another. Breaks have no limit.
+- A longest feeding visit too large to store, over 9 million million million minutes, is refused.
 - A carer with no departure is in doubt from their last entry, and so isn't called spare after it.
 - `gone` is refused for someone whose departure is already in the log, or who was already found gone.
 - The day runs from 00:00 to 24:00. There's no closing time, since that would assume a pickup.

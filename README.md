@@ -44,6 +44,16 @@ In a room of mixed ages, each child takes their share of a carer, so one baby (1
 toddlers (3/5) need one. Add `mixed ages: strictest` to apply the strictest ratio in the room to all
 its children instead.
 
+The register may say how long a feeding visit can last, as a whole number of minutes from 1 up:
+
+    longest feeding visit: 45 minutes
+
+A longer visit may really be two, with the entries between them left out. So it's flagged as a
+missing record, and the child is a "maybe" in the room that they left, from the minute after the
+`feed` until the `fed`. Exactly 45 minutes is fine, and breaks have no limit. If a child really was
+away for longer, log a `pickup` and an `arrive`. Without this line, `09:00 feed` and `14:20 fed`
+pass as one visit, and a shortfall in those five hours can go unnoticed.
+
 The **log** covers one day. It has a line such as `date: 2027-01-07`, and entries in any order, on
 the 24-hour clock:
 
@@ -73,7 +83,10 @@ These are proved for every day that the program has read and accepted:
   contradicts those before it.
 - **Where everyone is.** A person is where their latest entry left them. If a departure, or either
   end of a break or a feeding visit, is missing after it, they're a "maybe" in that room from the
-  next minute until their next entry or the end of the day.
+  next minute until their next entry or the end of the day. So is a child whose visit is too long.
+- **Long feeding visits.** A visit that's longer than the register allows is always among the other
+  missing records, and the child is counted as a "maybe" in the room that they left, from the minute
+  after it starts until it ends. No shorter visit, and no break, is flagged for its length.
 - **Nobody is in two rooms** in the same minute, even as a "maybe", or counted twice in one.
 - **Missing pickups.** A child is on that list if, and only if, they have no pickup before they
   arrive again, are found gone or the log ends. The other missing records are just as exact.
@@ -109,4 +122,5 @@ All of this goes by the log. A break or a move that it doesn't mention at all ca
 an unrecorded return is taken to be to the room that was left. If a baby really came back to
 Toddlers, a carer there may wrongly be called spare. Two records that are left out can also hide
 each other, as a pickup and the next arrival do, or the end of one feeding visit and the start of
-the next. [NOTES.md](NOTES.md) has the rest of the crèche's rules.
+the next, unless together they're over the register's limit. [NOTES.md](NOTES.md) has the rest of
+the crèche's rules.

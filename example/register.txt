@@ -5,6 +5,8 @@ ratio under 12 months: 3 per carer
 ratio under 3 years: 5 per carer
 ratio under 6 years: 8 per carer
 
+longest feeding visit: 45 minutes
+
 carers: Malar, Devi, Rani
 
 child born 2026-06-14: Kavin, Kayal   # twins

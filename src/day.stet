@@ -1,28 +1,30 @@
 // A rebuilt day, which can say who was in any room at any minute.
 import time
-import ./clock { Minute }
+import ./clock { Length, Minute }
 import ./ratios { Occupant }
 import ./trail { Entry, Room }
 
 pub type Person {
   pub readonly name: Text,
   pub readonly role: ratios.Role,
+  pub readonly longest_outing: Length?,
   pub readonly steps: List<trail.Step>,
 }
-  claim trail.are_steps_of(@steps, @entries()) and trail.are_in_order(@entries())
+  claim trail.are_steps_of(@steps, @entries(), @longest_outing) and trail.are_in_order(@entries())
   claim every at in 0..@steps.size { trail.fits(@entries(), at) }
 
 // Takes their entries in the order typed. Fails at the first that contradicts the others.
-pub fn Person.new(name: Str, role: ratios.Role, typed: [Entry]) -> Person {
+pub fn Person.new(name: Str, role: ratios.Role, longest_outing: Length?, typed: [Entry]) -> Person {
   proved require trail.are_as_typed(typed)
   claim if succeeds { result.name == name and result.role == role }
+  claim if succeeds { result.longest_outing == longest_outing }
   claim if succeeds { is_permutation(result.entries(), typed) }
 
   // The sort is stable, so entries in the same minute keep the order that they were typed in.
   entries = typed.sorted_by(entry => entry.time)
-  steps = trail.follow(entries)
+  steps = trail.follow(entries, longest_outing)
   prove steps.map(step => step.entry) == entries
-  Person { name, role, steps }
+  Person { name, role, longest_outing, steps }
 }
 
 pub spec fn Person.entries(self) -> [Entry] { @steps.map(step => step.entry) }

@@ -20,7 +20,7 @@ spec fn lacks_pickup(one: Person, at: Int) -> Bool {
 }
 
 spec fn lacks_other_record(one: Person, at: Int) -> Bool {
-  trail.lacks_record(one.entries(), at) and not lacks_pickup(one, at)
+  trail.lacks_record(one.entries(), at, one.longest_outing) and not lacks_pickup(one, at)
 }
 
 pub fn of(today: Day) -> Findings {

@@ -58,6 +58,11 @@ spec fn is_person_of(creche: Register, lines: [typed.Line], member: Int, person:
     }
 }
 
+// A child's feeding visits have the register's limit, and a carer's breaks have none.
+spec fn has_right_limit(creche: Register, person: Person) -> Bool {
+  person.longest_outing == if person.role is :child(_) { creche.longest_visit } else { none }
+}
+
 pub fn rebuild(creche: Register, text: Str) -> Day {
   spec lines = typed.lines(text)
   claim if succeeds { result.rooms == creche.rooms and result.rule == creche.rule }
@@ -87,6 +92,10 @@ pub fn rebuild(creche: Register, text: Str) -> Day {
           and person.role == creche.role_on(member, result.date)
       }
     }
+  }
+
+  claim if succeeds {
+    every person in result.people { has_right_limit(creche, person) }
   }
 
   // Nobody is in it twice, so the rule about two rooms can't be dodged by a double.
@@ -134,6 +143,10 @@ fn people_in(creche: Register, date: time.Date, log: Logbook) -> List<Person> {
     }
   }
 
+  claim if succeeds {
+    every person in result { has_right_limit(creche, person) }
+  }
+
   var people = List<Person>(), problems = List<Problem>()
   for at, member in creche.members {
     invariant if problems.is_empty() {
@@ -162,7 +175,9 @@ fn people_in(creche: Register, date: time.Date, log: Logbook) -> List<Person> {
       continue
     }
 
-    person = Person(member.name, role, log.entries[at]) catch conflict {
+    // A break has no limit, since a long one shows a shortfall and doesn't hide one.
+    longest_outing = if role is :carer { none } else { creche.longest_visit }
+    person = Person(member.name, role, longest_outing, log.entries[at]) catch conflict {
       problems.push(Problem {
         line: conflict.entry.line,
         message: explain(creche, member.name, conflict),

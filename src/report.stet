@@ -76,14 +76,20 @@ fn missing_section(today: Day, title: Str, records: [Missing]) -> Text {
 fn missing_text(today: Day, record: Missing) -> Text {
   person = today.people[record.person]
   words = person.words()
+  who = "{person.name} ({today.rooms[record.step.room]})"
+  last = entry_text(record.step.entry)
   what: Text = match record.step.gap else panic("a record is only missing at a gap") {
     :departure => words.departure
     :step_out => "start of a {words.outing}"
     :come_back => "return from a {words.outing}"
+    :longer_than(limit) => {
+      end = entry_text(record.next else panic("an outing with a length has an end"))
+      return "{who}: {words.outing} from {last} to {end} is longer than "
+        + "{limit.with_noun("minute")}. Records may be missing."
+    }
   }
 
-  lack = "{person.name} ({today.rooms[record.step.room]}): no {what} recorded"
-  last = entry_text(record.step.entry)
+  lack = "{who}: no {what} recorded"
   match record.next {
     some(next) => "{lack} between {last} and {entry_text(next)}."
     none => "{lack} after {last}. May still be there."

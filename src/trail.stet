@@ -1,5 +1,5 @@
 // Follows one person through the day, from the log's entries about them.
-import ./clock { Minute }
+import ./clock { Length, Minute }
 
 // A room's position in the register.
 pub type Room = Size
@@ -17,8 +17,9 @@ pub type Action =
 
 pub data Entry { time: Minute, action: Action, line: Size }
 
-// What should have been recorded between two entries, or after the last one.
-pub type Gap = departure | step_out | come_back
+// What should have been recorded between two entries, or after the last one. An outing that's
+// `longer_than` its limit may be two, with the return from one and the start of the other left out.
+pub type Gap = departure | step_out | come_back | longer_than(Length)
 
 // An entry, the room that the person is in or has just left, and the gap that follows it.
 pub data Step { entry: Entry, room: Room, gap: Gap? }
@@ -41,17 +42,18 @@ table Action.ends_stay(self) -> Bool {
 }
 
 // `next` is none at the end of the day.
-fn gap_between(action: Action, next: Action?) -> Gap? {
-  if action.ends_stay() { return none }
-  is_out = action is :step_out
-  match next {
-    none | some(:arrive(_)) | some(:found_gone) => :departure
-    some(:come_back(_)) => if is_out { none } else { :step_out }
-    some(:move(_)) | some(:seen(_)) | some(:step_out) | some(:depart) => if is_out {
-      :come_back
-    } else {
-      none
+fn gap_between(entry: Entry, next: Entry?, longest_outing: Length?) -> Gap? {
+  if entry.action.ends_stay() { return none }
+  later = next else return :departure
+  is_out = entry.action is :step_out
+  match later.action {
+    :arrive(_) | :found_gone => :departure
+    :come_back(_) if is_out => {
+      limit = try longest_outing
+      if later.time - entry.time > limit { :longer_than(limit) } else { none }
     }
+    :come_back(_) => :step_out
+    :move(_) | :seen(_) | :step_out | :depart => if is_out { :come_back } else { none }
   }
 }
 
@@ -115,8 +117,20 @@ pub spec fn lacks_step_out(entries: [Entry], at: Int) -> Bool {
     and entries[at + 1].action is :come_back(_)
 }
 
-pub spec fn lacks_record(entries: [Entry], at: Int) -> Bool {
-  lacks_departure(entries, at) or lacks_return(entries, at) or lacks_step_out(entries, at)
+// Whether the person steps out at entry `at`, and their next entry has them coming back too late.
+pub spec fn is_out_too_long(entries: [Entry], at: Int, longest_outing: Length?) -> Bool {
+  0 <= at < entries.size - 1
+    and entries[at].action is :step_out
+    and entries[at + 1].action is :come_back(_)
+    and longest_outing is some(limit)
+    and entries[at].time + limit < entries[at + 1].time
+}
+
+pub spec fn lacks_record(entries: [Entry], at: Int, longest_outing: Length?) -> Bool {
+  lacks_departure(entries, at)
+    or lacks_return(entries, at)
+    or lacks_step_out(entries, at)
+    or is_out_too_long(entries, at, longest_outing)
 }
 
 pub spec fn puts_in_a_room(action: Action) -> Bool {
@@ -132,10 +146,13 @@ pub spec fn last_named_room(entries: [Entry], at: Int) -> Room? {
   }
 }
 
-// Whether entry `at` can follow the ones before it.
+// Whether entry `at` can follow the ones before it. An outing of any length can.
 pub spec fn fits(entries: [Entry], at: Int) -> Bool {
   if not 0 <= at < entries.size { return false }
-  if lacks_record(entries, at - 1) and entries[at - 1].time == entries[at].time { return false }
+  if lacks_record(entries, at - 1, none) and entries[at - 1].time == entries[at].time {
+    return false
+  }
+
   is_at_creche = at > 0 and entries[at - 1].action is not :depart | :found_gone
   match entries[at].action {
     :arrive(_) => true
@@ -153,20 +170,21 @@ pub spec fn is_latest(entries: [Entry], at: Int, minute: Int) -> Bool {
 }
 
 // There's a step for each entry, which has the right room, and a gap just if a record is missing.
-pub spec fn are_steps_of(steps: [Step], entries: [Entry]) -> Bool {
+pub spec fn are_steps_of(steps: [Step], entries: [Entry], longest_outing: Length?) -> Bool {
   steps.size == entries.size and every at, step in steps {
     step.entry == entries[at]
       and last_named_room(entries, at) == step.room
       and (step.gap == :departure) == lacks_departure(entries, at)
       and (step.gap == :come_back) == lacks_return(entries, at)
       and (step.gap == :step_out) == lacks_step_out(entries, at)
+      and (step.gap is some(:longer_than(_))) == is_out_too_long(entries, at, longest_outing)
   }
 }
 
 // Takes one person's entries, in order of time. Fails at the first that contradicts the others.
-pub fn follow(entries: [Entry]) -> List<Step> {
+pub fn follow(entries: [Entry], longest_outing: Length?) -> List<Step> {
   claim succeeds == every at in 0..entries.size { fits(entries, at) }
-  claim if succeeds { are_steps_of(result, entries) }
+  claim if succeeds { are_steps_of(result, entries, longest_outing) }
 
   var steps = List<Step>()
   for at, entry in entries {
@@ -177,10 +195,11 @@ pub fn follow(entries: [Entry]) -> List<Step> {
         and (step.gap == :departure) == lacks_departure(entries, done)
         and (step.gap == :come_back) == lacks_return(entries, done)
         and (step.gap == :step_out) == lacks_step_out(entries, done)
+        and (step.gap is some(:longer_than(_))) == is_out_too_long(entries, done, longest_outing)
     }
 
     room = room_after(steps.last(), entry)
-    steps.push(Step { entry, room, gap: gap_between(entry.action, entries.get(at + 1)?.action) })
+    steps.push(Step { entry, room, gap: gap_between(entry, entries.get(at + 1), longest_outing) })
   }
 
   steps
@@ -201,22 +220,30 @@ pub fn whereabouts(steps: [Step], minute: Minute) -> Whereabouts {
 }
 
 // Says where someone is in every minute of the day, in terms of their entries alone.
-pub proof fn whereabouts_follow_the_entries(steps: [Step], entries: [Entry], minute: Minute) {
-  require are_steps_of(steps, entries)
+pub proof fn whereabouts_follow_the_entries(
+  steps: [Step],
+  entries: [Entry],
+  longest_outing: Length?,
+  minute: Minute,
+) {
+  require are_steps_of(steps, entries, longest_outing)
 
   spec found = whereabouts(steps, minute)
   claim if every entry in entries { minute < entry.time } { found is :in_no_room }
 
   // After a missing record, they're neither taken to have left nor to have stayed.
   claim every at, entry in entries {
-    if is_latest(entries, at, minute) and lacks_record(entries, at) and entry.time < minute {
+    if is_latest(entries, at, minute)
+        and lacks_record(entries, at, longest_outing)
+        and entry.time < minute {
       found is :perhaps(room) and last_named_room(entries, at) == room
     }
   }
 
   // Otherwise they're where their latest entry left them.
   claim every at, entry in entries {
-    if is_latest(entries, at, minute) and (entry.time == minute or not lacks_record(entries, at)) {
+    if is_latest(entries, at, minute)
+        and (entry.time == minute or not lacks_record(entries, at, longest_outing)) {
       if puts_in_a_room(entry.action) {
         found is :inside(room) and last_named_room(entries, at) == room
       } else {
@@ -237,8 +264,13 @@ pub proof fn a_stay_ends_or_lacks_departure(entries: [Entry], from: Int) {
 }
 
 // The two harms: counting on a carer who may have gone, and losing a child who may be there.
-pub proof fn nothing_is_assumed(steps: [Step], entries: [Entry], minute: Minute) {
-  require are_steps_of(steps, entries)
+pub proof fn nothing_is_assumed(
+  steps: [Step],
+  entries: [Entry],
+  longest_outing: Length?,
+  minute: Minute,
+) {
+  require are_steps_of(steps, entries, longest_outing)
 
   spec found = whereabouts(steps, minute)
 

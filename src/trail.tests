@@ -7,10 +7,12 @@ fn entries_of(actions: [Action]) -> List<Entry> {
   })
 }
 
-fn gaps_of(actions: [Action]) -> List<Gap?> { follow(entries_of(actions)).map(step => step.gap) }
+fn gaps_of(actions: [Action]) -> List<Gap?> {
+  follow(entries_of(actions), none).map(step => step.gap)
+}
 
 test "a complete day has no gaps, and each entry takes effect in its own minute" {
-  steps = follow(entries_of([:arrive(0), :move(1), :step_out, :come_back(none), :depart]))
+  steps = follow(entries_of([:arrive(0), :move(1), :step_out, :come_back(none), :depart]), none)
   expect steps.all(step => step.gap is none)
   expect whereabouts(steps, each(0, 9, 30, 39, 50, 1439)) == :in_no_room
   expect whereabouts(steps, each(10, 19)) == :inside(0)
@@ -18,24 +20,24 @@ test "a complete day has no gaps, and each entry takes effect in its own minute"
 }
 
 test "someone may come back to another room" {
-  steps = follow(entries_of([:arrive(0), :step_out, :come_back(1), :depart]))
+  steps = follow(entries_of([:arrive(0), :step_out, :come_back(1), :depart]), none)
   expect whereabouts(steps, 30) == :inside(1)
 }
 
 test "with no departure, the doubt runs from the last sighting to the end of the day" {
-  steps = follow(entries_of([:arrive(0), :seen(0)]))
+  steps = follow(entries_of([:arrive(0), :seen(0)]), none)
   expect whereabouts(steps, each(10, 20)) == :inside(0)
   expect whereabouts(steps, each(21, 1439)) == :perhaps(0)
 }
 
 test "being found gone ends the doubt, but the departure is still missing" {
-  steps = follow(entries_of([:arrive(0), :found_gone]))
+  steps = follow(entries_of([:arrive(0), :found_gone]), none)
   expect steps[0].gap == :departure
   expect whereabouts(steps, 19) == :perhaps(0) and whereabouts(steps, 20) == :in_no_room
 }
 
 test "a second arrival leaves a range in the first room only" {
-  steps = follow(entries_of([:arrive(0), :arrive(1), :depart]))
+  steps = follow(entries_of([:arrive(0), :arrive(1), :depart]), none)
   expect steps[0].gap == :departure
   expect whereabouts(steps, 19) == :perhaps(0) and whereabouts(steps, 20) == :inside(1)
 }
@@ -46,8 +48,18 @@ test "either end of stepping out may be missing" {
     == :come_back
   expect gaps_of([:arrive(0), :step_out])[1] == :departure
 
-  steps = follow(entries_of([:arrive(0), :step_out, :depart]))
+  steps = follow(entries_of([:arrive(0), :step_out, :depart]), none)
   expect whereabouts(steps, 20) == :in_no_room and whereabouts(steps, 21) == :perhaps(0)
+}
+
+test "an outing over its limit is in doubt in the room that was left, until the return" {
+  entries = entries_of([:arrive(0), :step_out, :come_back(1), :depart])
+  expect follow(entries, each(10, Int.max_value())).all(step => step.gap is none)
+
+  steps = follow(entries, 9)
+  expect steps.filter_map(step => step.gap) == [:longer_than(9)]
+  expect whereabouts(steps, 20) == :in_no_room and whereabouts(steps, 30) == :inside(1)
+  expect whereabouts(steps, each(21, 29)) == :perhaps(0)
 }
 
 test "an entry that needs an unrecorded way into a room is refused" {
@@ -60,7 +72,7 @@ test "an entry that needs an unrecorded way into a room is refused" {
 
 test "nobody arrives in two rooms in one minute" {
   first = Entry { time: 10, action: :arrive(0), line: 1 }
-  expect follow([first, Entry { time: 10, action: :arrive(1), line: 2 }]) fails Conflict {
+  expect follow([first, Entry { time: 10, action: :arrive(1), line: 2 }], none) fails Conflict {
     reason: :same_minute,
     ..,
   }
