@@ -295,8 +295,7 @@ fn read_event(creche: Register, line: typed.Line) -> Event {
   claim if succeeds { result.entry.line == line.number }
 
   (first_word, rest) = line.text.cut(' ')
-  minute = clock.parse(first_word)
-    else fail mistake("\"{first_word}\" isn't a time such as 07:30 or 14:05")
+  minute = typed.time_of_day(first_word)
   (head, names) = typed.split(rest else "")
   (word, room_name) = head.cut(' ')
   verb = Verb.from_name(word.lower_ascii())

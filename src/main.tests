@@ -56,7 +56,7 @@ test "bad input gets no report, and each message names its file and line" with s
 
       """)
     expect run_command("bad good") == refusal(
-      "bad:1: expected rooms, carers, child born DATE, ratio under AGE, mixed ages or longest feeding visit\n"
+      "bad:1: expected rooms, carers, child born DATE, ratio under AGE, mixed ages, opens or longest feeding visit\n"
     )
     expect run_command("creche undated")
       == refusal("undated: the log needs a line such as date: 2027-01-31\n")
@@ -361,6 +361,95 @@ test "nobody is spare on the strength of a visit that's a minute too long" with 
 
     """
   expect_day("longest feeding visit: 45 minutes", log, CommandResult { exit_code: 1, stdout })
+}
+
+test "--at has a child whose visit is too long as a maybe" with scenarios {
+  stdout = """
+    Carers and children on 2027-01-07 at 11:00
+
+    Babies: possible shortfall (carers needed: 1-2)
+      carers: Malar
+      children: Kavin (maybe), Kayal, Nila, Amal
+
+    Toddlers: meets its ratio (carers needed: 0)
+      carers: none
+      children: none
+
+    """
+  settings = "longest feeding visit: 45 minutes\nopens: 06:00"
+  expect_day(settings, two_visits_as_one, CommandResult { exit_code: 1, stdout }, "--at 11:00")
+}
+
+const day_at_the_limits = """
+  date: 2027-01-07
+  07:00 arrive Babies: Malar, Devi, Kavin
+  09:00 feed: Kavin
+  09:45 fed: Kavin
+  11:00 break: Devi
+  13:00 back: Devi
+  16:30 pickup: Kavin
+  16:30 leave: Malar, Devi
+  """
+
+test "an entry at opening time, a visit of just the limit and a long break are fine"
+    with scenarios {
+  stdout = """
+    Carers and children on 2027-01-07
+    0 definite shortfalls, 0 possible shortfalls
+    0 missing pickups, 0 other missing records
+
+    ROOM BY ROOM
+
+    Babies
+      from   children  carers  needed  short?  what changed
+      07:00  1         2       1               Malar, Devi, Kavin arrived (line 2)
+      09:00  0         2       0               Kavin went out for a feeding visit (line 3)
+      09:45  1         2       1               Kavin came back from a feeding visit (line 4)
+      11:00  1         1       1               Devi went out for a break (line 5)
+      13:00  1         2       1               Devi came back from a break (line 6)
+      16:30  0         0       0               Malar, Devi went off duty (line 8)
+                                               Kavin picked up (line 7)
+
+    Toddlers: nobody was recorded here.
+
+    """
+  settings = "Opens: 7.00\nlongest feeding visit: 45 minutes"
+  expect_day(settings, day_at_the_limits, CommandResult { stdout })
+}
+
+test "without the two settings, neither slip is noticed" with scenarios {
+  stdout = """
+    Carers and children on 2027-01-07
+    0 definite shortfalls, 0 possible shortfalls
+    0 missing pickups, 0 other missing records
+
+    ROOM BY ROOM
+
+    Babies
+      from   children  carers  needed  short?  what changed
+      01:00  3         1       1               Malar, Kavin, Kayal, Nila arrived (line 2)
+      09:00  2         1       1               Kavin went out for a feeding visit (line 3)
+      10:00  3         1       1               Amal arrived (line 4)
+      12:30  2         1       1               Amal picked up (line 5)
+      14:20  3         1       1               Kavin came back from a feeding visit (line 6)
+      16:30  0         0       0               Malar went off duty (line 8)
+                                               Kavin, Kayal, Nila picked up (line 7)
+
+    Toddlers: nobody was recorded here.
+
+    """
+  expect_day("", two_visits_as_one.replace("07:00", "1.00"), CommandResult { stdout })
+}
+
+test "a bad setting, or a second one, is refused by its line in the register" with scenarios {
+  (setting, message) = each(
+    (
+      "longest feeding visit: 0 minutes",
+      "expected a length such as 45 minutes, with a whole number from 1 up",
+    ),
+    ("opens: 06:30", "there's already an opening time"),
+  )
+  expect_day("opens: 06:00\n{setting}", day_at_the_limits, refusal("register.txt:8: {message}\n"))
 }
 
 const example_register: [u8] = embed "../example/register.txt"

@@ -16,6 +16,7 @@ pub type Register {
   pub readonly members: List<Member> = [],
   pub readonly rule: ratios.Rule = ratios.Rule { whole: 1 },
   pub readonly longest_visit: clock.Length? = none,
+  pub readonly opens: clock.Minute? = none,
   settings_given: Set<Text> = Set(),
   bands: List<Band> = [],
   room_by_key: Map<Text, Room> = Map(),
@@ -54,8 +55,10 @@ fn Register.add_line(edit self, text: Str) {
     ["ratio", "under", age, unit] => @add_band(parse_months(age, unit), parse_ratio(value))
     ["mixed", "ages"] => @set_mixed_ages(value)
     ["longest", "feeding", "visit"] => @set_longest_visit(value)
+    ["opens"] => @set_opening_time(value)
     else => fail mistake(
-      "expected rooms, carers, child born DATE, ratio under AGE, mixed ages or longest feeding visit"
+      "expected rooms, carers, child born DATE, ratio under AGE, mixed ages, opens"
+        + " or longest feeding visit"
     )
   }
 }
@@ -96,6 +99,11 @@ fn Register.set_longest_visit(edit self, text: Str) {
   @allow_once("a longest feeding visit")
   @longest_visit = clock.parse_length(text)
     else fail mistake("expected a length such as 45 minutes, with a whole number from 1 up")
+}
+
+fn Register.set_opening_time(edit self, text: Str) {
+  @allow_once("an opening time")
+  @opens = typed.time_of_day(text)
 }
 
 fn Register.add_room(edit self, name: Str) {

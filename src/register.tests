@@ -94,7 +94,7 @@ test "every bad line is reported" {
       "10: expected an age such as 18 months or 3 years",
       "11: expected a ratio such as 3 per carer",
       "12: the ratios are too large to add up exactly",
-      "13: expected rooms, carers, child born DATE, ratio under AGE, mixed ages or longest feeding visit",
+      "13: expected rooms, carers, child born DATE, ratio under AGE, mixed ages, opens or longest feeding visit",
       "14: a colon is missing",
     ]
 }
@@ -129,6 +129,19 @@ test "a longest feeding visit that can't be understood is refused, and so is a s
   expect problems_in("{good}\n{good}") == [second]
   expect problems_in("longest feeding visit: {value}\n{good}")
     == ["1: expected a length such as 45 minutes, with a whole number from 1 up", second]
+}
+
+test "the opening time is written as in the log" {
+  expect parse(text).opens is none
+  expect parse("{each("opens", "OPENS")}: {each("06:30", "6:30", "6.30")}").opens == 390
+}
+
+test "an opening time that can't be understood is refused, and so is a second one" {
+  value = each("6", "6am", "24:00", "06:00-18:00", "")
+  second = "2: there's already an opening time"
+  expect problems_in("opens: 06:00\nopens: 06:00") == [second]
+  expect problems_in("opens: {value}\nopens: 06:00")
+    == ["1: \"{value}\" isn't a time such as 07:30 or 14:05", second]
 }
 
 test "a zero-width space doesn't make a second Malar" {

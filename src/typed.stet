@@ -2,6 +2,7 @@
 import printf
 import time
 import unicode
+import ./clock
 
 // Something wrong with a line, before it's known which line.
 pub data Mistake { message: Text }
@@ -89,6 +90,10 @@ pub fn names(list: Str) -> List<Str> {
 
 pub fn date(text: Str) -> time.Date {
   time.Date.read(text) else fail mistake("\"{text}\" isn't a date such as 2027-01-31")
+}
+
+pub fn time_of_day(text: Str) -> clock.Minute {
+  clock.parse(text) else fail mistake("\"{text}\" isn't a time such as 07:30 or 14:05")
 }
 
 // Fails if there are any problems, and lists them in the order of their lines.
