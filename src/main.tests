@@ -452,6 +452,26 @@ test "a bad setting, or a second one, is refused by its line in the register" wi
   expect_day("opens: 06:00\n{setting}", day_at_the_limits, refusal("register.txt:8: {message}\n"))
 }
 
+test "an afternoon time that's typed as the night is refused by its line" with scenarios {
+  log = """
+    date: 2027-01-07
+    07:00 arrive Babies: Malar, Kavin, Kayal, Nila, Amal
+    1.00 arrive Babies: Devi
+    16:30 pickup: Kavin, Kayal, Nila, Amal
+    16:30 leave: Malar, Devi
+    """
+  message = "log.txt:3: 01:00 is before the crèche opens at 06:00: is it on the 24-hour clock?\n"
+  expect_day("opens: 06:00", log, refusal(message))
+}
+
+test "--at takes a time before opening" with scenarios {
+  with_tool(() => {
+    write_file("register", "{sample.register_text}\nopens: 06:00")
+    expect run_command("register good --at 01:00") == run_command("creche good --at 01:00")
+    expect run_command("register good --at 01:00").exit_code == 0
+  })
+}
+
 const example_register: [u8] = embed "../example/register.txt"
 const example_day: [u8] = embed "../example/day.txt"
 const example_report: [u8] = embed "../example/report.txt"
