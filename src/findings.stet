@@ -118,6 +118,19 @@ pub proof fn no_child_is_forgotten(creche: Register, text: Str, child: Size, arr
   }
 }
 
+// The harm of an afternoon time that's read as the night: a report is made, in which someone counts
+// before the crèche has opened.
+pub proof fn nobody_counts_before_opening(
+  creche: Register,
+  text: Str,
+  room: trail.Room,
+  minute: clock.Minute,
+) {
+  require creche.opens is some(opening) and minute < opening
+
+  claim if logbook.rebuild(creche, text) returns today { today.occupants(room, minute).is_empty() }
+}
+
 // The harm of a long visit: it passes unflagged, or the child is left out of their room's count, so
 // that a carer whom they may have needed is called spare.
 pub proof fn no_long_visit_is_trusted(creche: Register, text: Str, person: Size, at: Size) {

@@ -49,6 +49,13 @@ spec fn is_understood(creche: Register, line: typed.Line) -> Bool {
     }
 }
 
+// Whether the line is an event from before the crèche opens.
+spec fn is_early(creche: Register, line: typed.Line) -> Bool {
+  not is_date(line)
+    and creche.opens is some(opening)
+    and if read_event(creche, line) returns event { event.entry.time < opening } else { false }
+}
+
 // Whether `person` is that member of the register, with just the entries that the lines give them.
 spec fn is_person_of(creche: Register, lines: [typed.Line], member: Int, person: Person) -> Bool {
   0 <= member < creche.members.size
@@ -68,6 +75,11 @@ pub fn rebuild(creche: Register, text: Str) -> Day {
   claim if succeeds { result.rooms == creche.rooms and result.rule == creche.rule }
   claim if succeeds {
     every line in lines { is_understood(creche, line) }
+  }
+
+  // No day comes from a log with an entry before opening time.
+  claim if succeeds {
+    every line in lines { not is_early(creche, line) }
   }
 
   // Whoever a line names is in the day.

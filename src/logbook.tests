@@ -187,3 +187,29 @@ test "a refusal says where the log really has someone" (
     }
   }
 }
+
+test "just the entries before opening time are refused, each by its line" (
+  seed: Int,
+  is_careless: Bool,
+  opening: u8,
+) {
+  acted = act_out(seed, is_careless)
+  opens = Int(opening) % (acting.last_minute + 2)
+  creche = register.parse("{sample.register_text}\nopens: {time_text(opens)}")
+  early = acted.acts
+    .flat_map(acts => acts.filter(act => act.is_recorded and act.minute < opens))
+    .sorted_by(act => act.line)
+    .map(act => Problem {
+      line: act.line,
+      message: "{time_text(act.minute)} is before the crèche opens at {time_text(opens)}: "
+        + "is it on the 24-hour clock?",
+    })
+
+  rebuilt = rebuild(creche, acted.log) catch e {
+    expect e.all == early
+    return
+  }
+
+  expect early.is_empty()
+  expect rebuilt == rebuild(register.parse(sample.register_text), acted.log)
+}
