@@ -1,9 +1,7 @@
 # Notes
 
 ## Open questions
-1. **What are the opening hours?** Here any time is accepted, on the 24-hour clock. A carer's
-   `1.00 arrive`, typed for 13:00, has her there all morning, which can hide a shortfall. With
-   opening hours, that line could be refused.
+None.
 
 ## Rules that must always hold
 1. No child or carer is counted in two rooms at once.
@@ -16,6 +14,7 @@
 6. No line is skipped. If one can't be understood, or contradicts another, there's no report.
 7. A feeding visit that's longer than the register allows is always flagged, and no carer is called
    spare on the strength of it.
+8. No report is made from a log with an entry before opening time.
 
 The gaps in rules 2 to 5 are those that the log shows, and each is in one room.
 
@@ -43,6 +42,8 @@ The gaps in rules 2 to 5 are those that the log shows, and each is in one room.
 - A carer with no departure is in doubt from their last entry, and so isn't called spare after it.
 - `gone` is refused for someone whose departure is already in the log, or who was already found gone.
 - The day runs from 00:00 to 24:00. There's no closing time, since that would assume a pickup.
+- If the register has `opens`, each earlier entry is refused, and the time that was meant is never
+  guessed. An entry at the opening minute is fine, and `--at` takes any time.
 - A shortfall that changes between possible and definite is listed as two, and the second says what
   changed it.
 - Spare carers are listed for each shortfall separately. If another room was short at the same

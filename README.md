@@ -54,6 +54,14 @@ missing record, and the child is a "maybe" in the room that they left, from the 
 away for longer, log a `pickup` and an `arrive`. Without this line, `09:00 feed` and `14:20 fed`
 pass as one visit, and a shortfall in those five hours can go unnoticed.
 
+It may also say when the crèche opens, with a time written as in the log:
+
+    opens: 06:00
+
+Each entry that's earlier is refused by its line. Without this line, `1.00 arrive`, typed for 13:00,
+counts a carer all morning, and a shortfall in those hours can go unnoticed. Even with it, `6.30`
+for 18:30 passes, since the crèche is open by 06:30. There's no closing time.
+
 The **log** covers one day. It has a line such as `date: 2027-01-07`, and entries in any order, on
 the 24-hour clock:
 
@@ -81,6 +89,8 @@ These are proved for every day that the program has read and accepted:
 - **No entry is lost.** Every name on every line of the log gets that line's entry, and nobody gets
   any other. Each person's entries are in order of time, and of line within a minute, and none
   contradicts those before it.
+- **Opening time.** No entry is earlier than the register's opening time, and nobody is counted in a
+  room before then.
 - **Where everyone is.** A person is where their latest entry left them. If a departure, or either
   end of a break or a feeding visit, is missing after it, they're a "maybe" in that room from the
   next minute until their next entry or the end of the day. So is a child whose visit is too long.
@@ -106,8 +116,8 @@ The proofs start once a line has been cut into its parts, and stop before anythi
 words. They don't show that a run finishes: indexes and sums are checked at run time, and one that
 failed would stop the program with no report. These are only tested:
 
-- Reading the register, and finding a log line's number, comment, date, time, verb, room and list of
-  names.
+- Reading the register, including its opening time and longest feeding visit.
+- Finding a log line's number, comment, date, time, verb, room and list of names.
 - Which spellings count as the same name.
 - That a good log is accepted, and what a refusal says.
 - A child's age in months, as when a month lacks their day of birth.

@@ -5,6 +5,7 @@ ratio under 12 months: 3 per carer
 ratio under 3 years: 5 per carer
 ratio under 6 years: 8 per carer
 
+opens: 06:00
 longest feeding visit: 45 minutes
 
 carers: Malar, Devi, Rani

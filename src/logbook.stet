@@ -216,7 +216,7 @@ fn read(creche: Register, lines: [typed.Line]) -> Logbook {
   }
 
   claim if succeeds {
-    every line in lines { is_understood(creche, line) }
+    every line in lines { is_understood(creche, line) and not is_early(creche, line) }
   }
 
   claim if succeeds { result.entries.size == creche.members.size }
@@ -233,7 +233,7 @@ fn read(creche: Register, lines: [typed.Line]) -> Logbook {
   var log = Logbook { entries: creche.members.map(_ => List<Entry>()) }, problems = List<Problem>()
   for at, line in lines {
     invariant if problems.is_empty() {
-      every done in lines[..at] { is_understood(creche, done) }
+      every done in lines[..at] { is_understood(creche, done) and not is_early(creche, done) }
     }
 
     invariant if problems.is_empty() {
@@ -263,7 +263,7 @@ fn Logbook.add_line(edit self, creche: Register, line: typed.Line) {
   proved require @ends_by(line.number), every entries in @entries { trail.are_as_typed(entries) }
   claim @ends_by(line.number), every entries in @entries { trail.are_as_typed(entries) }
   claim @entries.size == (old @entries).size
-  claim if succeeds { is_understood(creche, line) }
+  claim if succeeds { is_understood(creche, line) and not is_early(creche, line) }
   claim if succeeds {
     every member, entries in @entries {
       every entry: Entry {
@@ -283,6 +283,13 @@ fn Logbook.add_line(edit self, creche: Register, line: typed.Line) {
   }
 
   event = read_event(creche, line)
+  if creche.opens is some(opening) and event.entry.time < opening {
+    fail mistake(
+      "{clock.format(event.entry.time)} is before the crèche opens at {clock.format(opening)}: "
+        + "is it on the 24-hour clock?"
+    )
+  }
+
   for at, name in event.names {
     invariant every done in event.names[..at] { creche.find_member(done) returns _ }
     invariant every member, entries in @entries {
