@@ -94,9 +94,10 @@ These are proved for every day that the program has read and accepted:
 - **Where everyone is.** A person is where their latest entry left them. If a departure, or either
   end of a break or a feeding visit, is missing after it, they're a "maybe" in that room from the
   next minute until their next entry or the end of the day. So is a child whose visit is too long.
-- **Long feeding visits.** A visit that's longer than the register allows is always among the other
-  missing records, and the child is counted as a "maybe" in the room that they left, from the minute
-  after it starts until it ends. No shorter visit, and no break, is flagged for its length.
+- **Long feeding visits.** If a child's `feed` is directly followed by their `fed`, later than the
+  register allows, that's among the other missing records. The child is counted as a "maybe" in the
+  room that they left, from the minute after the `feed` until the `fed`, so the rule on spare carers
+  below allows for them there. No shorter visit, and no break, is flagged for its length.
 - **Nobody is in two rooms** in the same minute, even as a "maybe", or counted twice in one.
 - **Missing pickups.** A child is on that list if, and only if, they have no pickup before they
   arrive again, are found gone or the log ends. The other missing records are just as exact.
@@ -131,6 +132,6 @@ what really happened. The wording of what each person did is tested only by exam
 All of this goes by the log. A break or a move that it doesn't mention at all can't be found, and
 an unrecorded return is taken to be to the room that was left. If a baby really came back to
 Toddlers, a carer there may wrongly be called spare. Two records that are left out can also hide
-each other, as a pickup and the next arrival do, or the end of one feeding visit and the start of
-the next, unless together they're over the register's limit. [NOTES.md](NOTES.md) has the rest of
-the crèche's rules.
+each other, as a pickup and the next arrival do. So do the end of one feeding visit and the start of
+the next, if the visit that's left is within the register's limit. [NOTES.md](NOTES.md) has the rest
+of the crèche's rules.

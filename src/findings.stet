@@ -109,6 +109,8 @@ pub proof fn no_child_is_forgotten(creche: Register, text: Str, child: Size, arr
   if logbook.rebuild(creche, text) returns today {
     if today.people.find_where(one => one.name == creche.members[child].name) is some(person) {
       spec one = today.people[person]
+
+      // The day has them as a child, so the departure that they lack is a pickup.
       prove one.role is :child(_)
       prove one.entries().has(arrival)
       if one.entries().find(arrival) is some(from) {
