@@ -14,7 +14,11 @@ None.
 6. No line is skipped. If one can't be understood, or contradicts another, there's no report.
 7. A feeding visit that's longer than the register allows is always flagged, and no carer is called
    spare on the strength of it.
-8. No report is made from a log with an entry before opening time.
+8. No report is made from a log with an entry before opening time, or a range that starts before it.
+9. Whichever minute of each range was the true one, a definite shortfall really was one, every short
+   minute is in a listed shortfall, and a carer who's called spare really was spare.
+10. A range never puts anyone in two rooms at once, even as a "maybe".
+11. A range never hides a missing pickup, or a feeding visit that was too long.
 
 The gaps in rules 2 to 5 are those that the log shows, and each is in one room.
 
@@ -23,27 +27,38 @@ The gaps in rules 2 to 5 are those that the log shows, and each is in one room.
   never counts as a carer.
 - In a room of mixed ages, each child takes their share of a carer and the total is rounded up,
   unless the register says `mixed ages: strictest`.
-- A log that shows an unrecorded arrival or move is refused, with the line to mend.
+- A log that shows an unrecorded arrival or move is refused, with the line to mend. For an arrival,
+  the message suggests a range.
 - There's no grace period, and no least number of carers. One minute below the ratio is a shortfall,
   and a room with no children needs nobody.
 - A room is judged once a minute, after all that minute's entries. So a handover within one minute
   is no shortfall, and a span such as 10:00-10:15 stops just before 10:15.
-- One person's entries in the same minute apply in the order typed. If a record would have to be
-  missing between them, as with two arrivals, the log is refused.
-- An entry vouches for its own minute, and doubt starts in the next. So a break with no return can
-  give a definite shortfall of one minute, and then a possible one.
+- One person's exact entries in the same minute apply in the order typed, after a range that ends in
+  that minute and before one that starts in it. If a record would have to be missing between two
+  that share a minute, as with two arrivals, the log is refused. A long visit doesn't imply one.
+- Any other sharing of minutes with a range is refused as an overlap. Each person gets one refusal:
+  their first overlap if they have any, and otherwise their first contradiction.
+- An exact entry vouches for its own minute, unless a range of that person's starts in it, and doubt
+  starts in the next. So a break with no return can give a definite shortfall of one minute, and
+  then a possible one. A range vouches for no minute.
+- Someone is within a range from its first minute until just before its last, and is a "maybe" in
+  the room that they're entering or leaving. A shortfall's row says "times uncertain" for just those
+  minutes, and is split where that changes to "records missing".
+- A range is refused on `move`, `seen` and `gone`, and if it brings someone into one room while a gap
+  has them as a "maybe" in another.
 - If the start or the end of a break or a feeding visit is missing, that's flagged, and the person
   may have been in the room that they were last in, and no other. So an unrecorded return is to the
   room that was left.
 - A feeding visit is too long if a child's `feed` is directly followed by their `fed` more than the
-  register's `longest feeding visit` later. It's treated as a visit with no recorded return, in the
-  room that they left even if the `fed` names another. Breaks have no limit.
+  register's `longest feeding visit` later, from its earliest start to its latest end. It's treated
+  as a visit with no recorded return, in the room that they left even if the `fed` names another.
+  Breaks have no limit.
 - A longest feeding visit too large to store, over 9 million million million minutes, is refused.
 - A carer with no departure is in doubt from their last entry, and so isn't called spare after it.
 - `gone` is refused for someone whose departure is already in the log, or who was already found gone.
 - The day runs from 00:00 to 24:00. There's no closing time, since that would assume a pickup.
 - If the register has `opens`, each earlier entry is refused, and the time that was meant is never
-  guessed. An entry at the opening minute is fine, and `--at` takes any time.
+  guessed. An entry at the opening minute is fine, and `--at` takes any exact time.
 - A shortfall that changes between possible and definite is listed as two, and the second says what
   changed it.
 - Spare carers are listed for each shortfall separately. If another room was short at the same
