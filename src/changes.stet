@@ -54,14 +54,14 @@ pub fn describe(today: Day, room: Room, minute: Minute, changes: [Change]) -> Li
 }
 
 fn event(today: Day, person: Person, room: Room, minute: Minute) -> Text {
-  steps = person.steps.filter(step => step.entry.time == minute)
+  steps = person.steps.filter(step => step.entry.time.earliest == minute)
   if not steps.is_empty() {
     return steps
       .map(step => "{recorded(today, person, room, step)} (line {step.entry.line})")
       .join(" and ")
   }
 
-  last = person.steps.last_where(step => step.entry.time < minute)
+  last = person.steps.last_where(step => step.entry.time.latest < minute)
     else panic("a change comes from an entry, or from the gap after one")
   unrecorded(person, last)
 }

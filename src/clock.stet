@@ -7,6 +7,21 @@ pub type Minute = Int where 0 <= it < minutes_in_day
 // How long something lasts, in minutes.
 pub type Length = Int where it >= 1
 
+// When something happened: in one of these minutes, ends included. It's a range unless they're
+// equal.
+pub data Time { earliest: Minute, latest: Minute } where earliest <= latest
+
+// An exact time comes before a range that starts in its minute, and after one that ends in it.
+Time is Ordered
+
+pub fn exactly(minute: Minute) -> Time { Time { earliest: minute, latest: minute } }
+
+pub fn Time.is_exact(self) -> Bool { @earliest == @latest }
+
+pub fn Time.text(self) -> Text {
+  if @is_exact() { format(@earliest) } else { "{format(@earliest)}-{format(@latest)}" }
+}
+
 // Reads a time on the 24-hour clock, such as 07:30, 7:30 or 7.30.
 pub fn parse(text: Str) -> Minute? {
   (hour_digits, rest) = if text.has('.') { text.cut('.') } else { text.cut(':') }
@@ -31,5 +46,10 @@ pub fn format(minute: Int) -> Text { "{(minute / 60).zero_pad(2)}:{(minute % 60)
 expect parse("7.30") == 450 and parse("7:30") == 450 and parse("23:59") == 1439
 expect parse(each("24:00", "07:60", "7:3", "007:30", "730", ":30", "-1:30", "7:30pm", "")) is none
 expect format(450) == "07:30" and format(minutes_in_day) == "24:00"
+
+expect exactly(450).text() == "07:30"
+  and Time { earliest: 420, latest: 465 }.text() == "07:00-07:45"
+
+expect exactly(420) < Time { earliest: 420, latest: 465 } < exactly(465)
 
 test "a time reads back as it's shown" (minute: Minute) { expect parse(format(minute)) == minute }

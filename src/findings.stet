@@ -144,7 +144,7 @@ pub proof fn no_long_visit_is_trusted(creche: Register, text: Str, person: Size,
   claim if logbook.rebuild(creche, text) returns today
       and is_long_visit(creche, today, person, at) {
     one = today.people[person]
-    every minute in one.steps[at].entry.time + 1..one.steps[at + 1].entry.time {
+    every minute in one.steps[at].entry.time.earliest + 1..one.steps[at + 1].entry.time.latest {
       today.occupants(one.steps[at].room, minute)
         .has(ratios.Occupant { person, role: one.role, is_certain: false })
     }
@@ -160,5 +160,5 @@ spec fn is_long_visit(creche: Register, today: Day, person: Size, at: Size) -> B
     and one.steps[at].entry.action is :step_out
     and one.steps[at + 1].entry.action is :come_back(_)
     and creche.longest_visit is some(longest)
-    and one.steps[at + 1].entry.time > one.steps[at].entry.time + longest
+    and one.steps[at + 1].entry.time.latest > one.steps[at].entry.time.earliest + longest
 }

@@ -53,7 +53,11 @@ spec fn is_understood(creche: Register, line: typed.Line) -> Bool {
 spec fn is_early(creche: Register, line: typed.Line) -> Bool {
   not is_date(line)
     and creche.opens is some(opening)
-    and if read_event(creche, line) returns event { event.entry.time < opening } else { false }
+    and if read_event(creche, line) returns event {
+      event.entry.time.earliest < opening
+    } else {
+      false
+    }
 }
 
 // Whether `person` is that member of the register, with just the entries that the lines give them.
@@ -283,9 +287,9 @@ fn Logbook.add_line(edit self, creche: Register, line: typed.Line) {
   }
 
   event = read_event(creche, line)
-  if creche.opens is some(opening) and event.entry.time < opening {
+  if creche.opens is some(opening) and event.entry.time.earliest < opening {
     fail mistake(
-      "{clock.format(event.entry.time)} is before the crèche opens at {clock.format(opening)}: "
+      "{clock.format(event.entry.time.earliest)} is before the crèche opens at {clock.format(opening)}: "
         + "is it on the 24-hour clock?"
     )
   }
@@ -323,7 +327,7 @@ fn read_event(creche: Register, line: typed.Line) -> Event {
   action = verb.action(room_name.map(name => creche.find_room(name)))
   Event {
     verb,
-    entry: Entry { time: minute, action, line: line.number },
+    entry: Entry { time: clock.exactly(minute), action, line: line.number },
     names: typed.names(names),
   }
 }
@@ -353,7 +357,7 @@ fn Verb.check_suits(self, member: register.Member) {
 }
 
 fn explain(creche: Register, name: Str, conflict: trail.Conflict) -> Text {
-  at = clock.format(conflict.entry.time)
+  at = clock.format(conflict.entry.time.earliest)
   match conflict.reason {
     :not_arrived => "{name} isn't at the crèche at {at}: is an arrival missing, or a time wrong?"
     :missing_move(room) => "the log has {name} in {creche.rooms[room]} at {at}: is a move missing?"

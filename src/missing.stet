@@ -36,7 +36,7 @@ pub fn records(today: Day) -> List<Missing> {
 
   var found = List<Missing>()
   for person, one in today.people { found.append(records_of(person, one.steps)) }
-  found.sorted_by(record => record.step.entry.time)
+  found.sorted_by(record => record.step.entry.time.earliest)
 }
 
 fn records_of(person: Size, steps: [Step]) -> List<Missing> {

@@ -96,7 +96,7 @@ fn missing_text(today: Day, record: Missing) -> Text {
   }
 }
 
-fn entry_text(entry: trail.Entry) -> Text { "{clock.format(entry.time)} (line {entry.line})" }
+fn entry_text(entry: trail.Entry) -> Text { "{entry.time.text()} (line {entry.line})" }
 
 fn shortfall_section(today: Day, surveys: [cover.Survey], shortfall: Shortfall) -> Text {
   proved require cover.are_surveys_of(today, surveys), shortfall.is_of(today)

@@ -1,5 +1,5 @@
 // Follows one person through the day, from the log's entries about them.
-import ./clock { Length, Minute }
+import ./clock { Length, Minute, Time }
 
 // A room's position in the register.
 pub type Room = Size
@@ -15,7 +15,7 @@ pub type Action =
   | depart
   | found_gone
 
-pub data Entry { time: Minute, action: Action, line: Size }
+pub data Entry { time: Time, action: Action, line: Size }
 
 // What should have been recorded between two entries, or after the last one. An outing that's
 // `longer_than` its limit may be two, with the return from one and the start of the other left out.
@@ -50,7 +50,7 @@ fn gap_between(entry: Entry, next: Entry?, longest_outing: Length?) -> Gap? {
     :arrive(_) | :found_gone => :departure
     :come_back(_) if is_out => {
       limit = try longest_outing
-      if later.time - entry.time > limit { :longer_than(limit) } else { none }
+      if later.time.latest - entry.time.earliest > limit { :longer_than(limit) } else { none }
     }
     :come_back(_) => :step_out
     :move(_) | :seen(_) | :step_out | :depart => if is_out { :come_back } else { none }
@@ -123,7 +123,7 @@ pub spec fn is_out_too_long(entries: [Entry], at: Int, longest_outing: Length?) 
     and entries[at].action is :step_out
     and entries[at + 1].action is :come_back(_)
     and longest_outing is some(limit)
-    and entries[at].time + limit < entries[at + 1].time
+    and entries[at].time.earliest + limit < entries[at + 1].time.latest
 }
 
 pub spec fn lacks_record(entries: [Entry], at: Int, longest_outing: Length?) -> Bool {
@@ -165,8 +165,8 @@ pub spec fn fits(entries: [Entry], at: Int) -> Bool {
 // Whether entry `at` is the last one up to and including `minute`.
 pub spec fn is_latest(entries: [Entry], at: Int, minute: Int) -> Bool {
   0 <= at < entries.size
-    and entries[at].time <= minute
-    and every later in at + 1..entries.size { minute < entries[later].time }
+    and entries[at].time.earliest <= minute
+    and every later in at + 1..entries.size { minute < entries[later].time.earliest }
 }
 
 // There's a step for each entry, which has the right room, and a gap just if a record is missing.
@@ -207,7 +207,7 @@ pub fn follow(entries: [Entry], longest_outing: Length?) -> List<Step> {
 
 // An entry vouches for its own minute. If a gap follows it, the doubt starts a minute later.
 fn Step.whereabouts(self, minute: Minute) -> Whereabouts {
-  if @gap is not none and minute > @entry.time { return :perhaps(@room) }
+  if @gap is not none and minute > @entry.time.earliest { return :perhaps(@room) }
   match @entry.action {
     :arrive(_) | :move(_) | :seen(_) | :come_back(_) => :inside(@room)
     :step_out | :depart | :found_gone => :in_no_room
@@ -215,7 +215,7 @@ fn Step.whereabouts(self, minute: Minute) -> Whereabouts {
 }
 
 pub fn whereabouts(steps: [Step], minute: Minute) -> Whereabouts {
-  step = steps.last_where(each => each.entry.time <= minute) else return :in_no_room
+  step = steps.last_where(each => each.entry.time.earliest <= minute) else return :in_no_room
   step.whereabouts(minute)
 }
 
@@ -229,13 +229,13 @@ pub proof fn whereabouts_follow_the_entries(
   require are_steps_of(steps, entries, longest_outing)
 
   spec found = whereabouts(steps, minute)
-  claim if every entry in entries { minute < entry.time } { found is :in_no_room }
+  claim if every entry in entries { minute < entry.time.earliest } { found is :in_no_room }
 
   // After a missing record, they're neither taken to have left nor to have stayed.
   claim every at, entry in entries {
     if is_latest(entries, at, minute)
         and lacks_record(entries, at, longest_outing)
-        and entry.time < minute {
+        and entry.time.earliest < minute {
       found is :perhaps(room) and last_named_room(entries, at) == room
     }
   }
@@ -243,7 +243,7 @@ pub proof fn whereabouts_follow_the_entries(
   // Otherwise they're where their latest entry left them.
   claim every at, entry in entries {
     if is_latest(entries, at, minute)
-        and (entry.time == minute or not lacks_record(entries, at, longest_outing)) {
+        and (entry.time.earliest == minute or not lacks_record(entries, at, longest_outing)) {
       if puts_in_a_room(entry.action) {
         found is :inside(room) and last_named_room(entries, at) == room
       } else {
@@ -276,14 +276,14 @@ pub proof fn nothing_is_assumed(
 
   // Nobody is certainly in a room after the last that the log says of them.
   claim if found is :inside(_) {
-    any entry in entries { minute <= entry.time }
+    any entry in entries { minute <= entry.time.earliest }
   }
 
   // Nobody who has been in a room drops out of every count, unless an entry since then says so.
   claim every at, entry in entries {
-    if found is :in_no_room and entry.time <= minute and puts_in_a_room(entry.action) {
+    if found is :in_no_room and entry.time.earliest <= minute and puts_in_a_room(entry.action) {
       any later in entries[at + 1..] {
-        later.time <= minute and later.action is :step_out | :depart | :found_gone
+        later.time.latest <= minute and later.action is :step_out | :depart | :found_gone
       }
     }
   }

@@ -1,7 +1,9 @@
+import ./clock { exactly }
+
 // Entries are ten minutes apart, from minute 10.
 fn entries_of(actions: [Action]) -> List<Entry> {
   List.filled_by(actions.size, at => Entry {
-    time: 10 * (at + 1),
+    time: exactly(10 * (at + 1)),
     action: actions[at],
     line: at + 1,
   })
@@ -71,9 +73,9 @@ test "an entry that needs an unrecorded way into a room is refused" {
 }
 
 test "nobody arrives in two rooms in one minute" {
-  first = Entry { time: 10, action: :arrive(0), line: 1 }
-  expect follow([first, Entry { time: 10, action: :arrive(1), line: 2 }], none) fails Conflict {
-    reason: :same_minute,
-    ..,
-  }
+  first = Entry { time: exactly(10), action: :arrive(0), line: 1 }
+  expect follow(
+    [first, Entry { time: exactly(10), action: :arrive(1), line: 2 }],
+    none,
+  ) fails Conflict { reason: :same_minute, .. }
 }
