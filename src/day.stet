@@ -11,16 +11,17 @@ pub type Person {
   pub readonly steps: List<trail.Step>,
 }
   claim trail.are_steps_of(@steps, @entries(), @longest_outing) and trail.are_in_order(@entries())
-  claim every at in 0..@steps.size { trail.fits(@entries(), at) }
+  claim trail.are_apart(@entries())
+  claim every at in 0..@steps.size { trail.fits(@entries(), at, @longest_outing) }
 
-// Takes their entries in the order typed. Fails at the first that contradicts the others.
+// Takes their entries in the order typed. Fails if one overlaps or contradicts the others.
 pub fn Person.new(name: Str, role: ratios.Role, longest_outing: Length?, typed: [Entry]) -> Person {
   proved require trail.are_as_typed(typed)
   claim if succeeds { result.name == name and result.role == role }
   claim if succeeds { result.longest_outing == longest_outing }
   claim if succeeds { is_permutation(result.entries(), typed) }
 
-  // The sort is stable, so entries in the same minute keep the order that they were typed in.
+  // The sort is stable, so exact entries in one minute keep the order that they were typed in.
   entries = typed.sorted_by(entry => entry.time)
   steps = trail.follow(entries, longest_outing)
   prove steps.map(step => step.entry) == entries

@@ -357,7 +357,8 @@ fn Verb.check_suits(self, member: register.Member) {
 }
 
 fn explain(creche: Register, name: Str, conflict: trail.Conflict) -> Text {
-  at = clock.format(conflict.entry.time.earliest)
+  entry = conflict.entry
+  at = clock.format(entry.time.earliest)
   match conflict.reason {
     :not_arrived => "{name} isn't at the crèche at {at}: is an arrival missing, or a time wrong?"
     :missing_move(room) => "the log has {name} in {creche.rooms[room]} at {at}: is a move missing?"
@@ -366,5 +367,9 @@ fn explain(creche: Register, name: Str, conflict: trail.Conflict) -> Text {
     :missing_return(room) =>
       "the log has {name} out of {creche.rooms[room]} at {at}: is a return missing?"
     :same_minute => "{name} has two entries at {at} that don't fit together in this order"
+    :overlaps(other) => "{name}'s entries at {other.citation()} and {entry.citation()} overlap: "
+      + "one must be over by the time that the other starts"
+    :two_rooms(last, entered) => "the log has {name} as a maybe in {creche.rooms[last]}, "
+      + "so coming into {creche.rooms[entered]} needs an exact time"
   }
 }

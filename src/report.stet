@@ -77,26 +77,24 @@ fn missing_text(today: Day, record: Missing) -> Text {
   person = today.people[record.person]
   words = person.words()
   who = "{person.name} ({today.rooms[record.step.room]})"
-  last = entry_text(record.step.entry)
+  last = record.step.entry.citation()
   what: Text = match record.step.gap else panic("a record is only missing at a gap") {
     :departure => words.departure
     :step_out => "start of a {words.outing}"
     :come_back => "return from a {words.outing}"
     :longer_than(limit) => {
-      end = entry_text(record.next else panic("an outing with a length has an end"))
-      return "{who}: {words.outing} from {last} to {end} is longer than "
+      end = record.next else panic("an outing with a length has an end")
+      return "{who}: {words.outing} from {last} to {end.citation()} is longer than "
         + "{limit.with_noun("minute")}. Records may be missing."
     }
   }
 
   lack = "{who}: no {what} recorded"
   match record.next {
-    some(next) => "{lack} between {last} and {entry_text(next)}."
+    some(next) => "{lack} between {last} and {next.citation()}."
     none => "{lack} after {last}. May still be there."
   }
 }
-
-fn entry_text(entry: trail.Entry) -> Text { "{entry.time.text()} (line {entry.line})" }
 
 fn shortfall_section(today: Day, surveys: [cover.Survey], shortfall: Shortfall) -> Text {
   proved require cover.are_surveys_of(today, surveys), shortfall.is_of(today)

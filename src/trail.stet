@@ -16,6 +16,7 @@ pub type Action =
   | found_gone
 
 pub data Entry { time: Time, action: Action, line: Size }
+  where time.is_exact() or action.takes_range()
 
 // What should have been recorded between two entries, or after the last one. An outing that's
 // `longer_than` its limit may be two, with the return from one and the start of the other left out.
@@ -31,14 +32,25 @@ pub type Reason =
   | already_there(Room)
   | missing_return(Room)
   | same_minute
+  | overlaps(Entry)
+  | two_rooms(last: Room, entered: Room)
 
 pub data Conflict { entry: Entry, reason: Reason }
 
 pub type Whereabouts = in_no_room | inside(Room) | perhaps(Room)
 
+pub fn Entry.citation(self) -> Text { "{@time.text()} (line {@line})" }
+
 table Action.ends_stay(self) -> Bool {
   :depart or :found_gone => true
   else                   => false
+}
+
+// A range on a move would leave someone in doubt in two rooms. The other two say what was known at
+// one minute.
+pub table Action.takes_range(self) -> Bool {
+  :arrive(_) or :step_out or :come_back(_) or :depart => true
+  :move(_) or :seen(_) or :found_gone                 => false
 }
 
 // `next` is none at the end of the day.
@@ -57,11 +69,22 @@ fn gap_between(entry: Entry, next: Entry?, longest_outing: Length?) -> Gap? {
   }
 }
 
+// Why `next` can't end the gap that follows this step.
+fn Step.gap_conflict(self, next: Entry) -> Reason? {
+  gap = try @gap
+  if @entry.time.latest == next.time.earliest and gap is not :longer_than(_) { return :same_minute }
+  if next.time.is_exact() { return none }
+  match next.action {
+    :arrive(room) | :come_back(some(room)) if room != @room => :two_rooms(@room, room)
+    else => none
+  }
+}
+
 // Only a way out of a room may go unrecorded, or a return to it after stepping out. That's what
 // keeps a person in doubt to one room.
 fn room_after(previous: Step?, entry: Entry) -> Room {
-  if previous is some(step) and step.gap is not none and step.entry.time == entry.time {
-    fail Conflict { entry, reason: :same_minute }
+  if previous is some(step) and step.gap_conflict(entry) is some(reason) {
+    fail Conflict { entry, reason }
   }
 
   if entry.action is :arrive(room) { return room }
@@ -85,13 +108,20 @@ pub spec fn are_as_typed(entries: [Entry]) -> Bool {
   }
 }
 
-// They're in order of time, and within a minute in the order of their lines.
+// They're in order of time, and those with the same time are in the order of their lines.
 pub spec fn are_in_order(entries: [Entry]) -> Bool {
   every i in 0..entries.size {
     every j in 0..i {
       entries[j].time < entries[i].time
         or (entries[j].time == entries[i].time and entries[j].line <= entries[i].line)
     }
+  }
+}
+
+// Each is over by the time that the next starts, though they may share that minute.
+pub spec fn are_apart(entries: [Entry]) -> Bool {
+  every i in 0..entries.size {
+    every j in 0..i { entries[j].time.latest <= entries[i].time.earliest }
   }
 }
 
@@ -146,10 +176,20 @@ pub spec fn last_named_room(entries: [Entry], at: Int) -> Room? {
   }
 }
 
-// Whether entry `at` can follow the ones before it. An outing of any length can.
-pub spec fn fits(entries: [Entry], at: Int) -> Bool {
+// Whether entry `at` can follow the ones before it.
+pub spec fn fits(entries: [Entry], at: Int, longest_outing: Length?) -> Bool {
   if not 0 <= at < entries.size { return false }
-  if lacks_record(entries, at - 1, none) and entries[at - 1].time == entries[at].time {
+
+  // No record goes missing within a minute. A long outing doesn't mean that one did.
+  if lacks_record(entries, at - 1, none)
+      and entries[at - 1].time.latest == entries[at].time.earliest {
+    return false
+  }
+
+  // A range that ends a gap is in the same room as the gap.
+  if lacks_record(entries, at - 1, longest_outing)
+      and not entries[at].time.is_exact()
+      and last_named_room(entries, at - 1) != last_named_room(entries, at) {
     return false
   }
 
@@ -162,7 +202,7 @@ pub spec fn fits(entries: [Entry], at: Int) -> Bool {
   }
 }
 
-// Whether entry `at` is the last one up to and including `minute`.
+// Whether entry `at` is the last one that has started by `minute`.
 pub spec fn is_latest(entries: [Entry], at: Int, minute: Int) -> Bool {
   0 <= at < entries.size
     and entries[at].time.earliest <= minute
@@ -181,11 +221,25 @@ pub spec fn are_steps_of(steps: [Step], entries: [Entry], longest_outing: Length
   }
 }
 
-// Takes one person's entries, in order of time. Fails at the first that contradicts the others.
+// Entries that overlap have no known order, so they could make good ones look contradictory.
+fn refuse_overlap(entries: [Entry]) {
+  claim succeeds == are_apart(entries)
+
+  for at in 1..entries.size {
+    if entries[at].time.earliest < entries[at - 1].time.latest {
+      fail Conflict { entry: entries[at], reason: :overlaps(entries[at - 1]) }
+    }
+  }
+}
+
+// Takes one person's entries, in order of time. Fails at the first overlap, or else at the first
+// entry that contradicts the others.
 pub fn follow(entries: [Entry], longest_outing: Length?) -> List<Step> {
-  claim succeeds == every at in 0..entries.size { fits(entries, at) }
+  claim succeeds
+    == (are_apart(entries) and every at in 0..entries.size { fits(entries, at, longest_outing) })
   claim if succeeds { are_steps_of(result, entries, longest_outing) }
 
+  refuse_overlap(entries)
   var steps = List<Step>()
   for at, entry in entries {
     invariant steps.size == at
@@ -205,8 +259,10 @@ pub fn follow(entries: [Entry], longest_outing: Length?) -> List<Step> {
   steps
 }
 
-// An entry vouches for its own minute. If a gap follows it, the doubt starts a minute later.
+// An exact entry vouches for its own minute. If a gap follows it, the doubt starts a minute later.
+// A range vouches for none, so its doubt runs straight into a gap's.
 fn Step.whereabouts(self, minute: Minute) -> Whereabouts {
+  if minute < @entry.time.latest { return :perhaps(@room) }
   if @gap is not none and minute > @entry.time.earliest { return :perhaps(@room) }
   match @entry.action {
     :arrive(_) | :move(_) | :seen(_) | :come_back(_) => :inside(@room)
@@ -231,6 +287,14 @@ pub proof fn whereabouts_follow_the_entries(
   spec found = whereabouts(steps, minute)
   claim if every entry in entries { minute < entry.time.earliest } { found is :in_no_room }
 
+  // Within a range, they may be in the room that they're entering or leaving, whatever else they
+  // did.
+  claim every at, entry in entries {
+    if are_apart(entries) and entry.time.earliest <= minute < entry.time.latest {
+      found is :perhaps(room) and last_named_room(entries, at) == room
+    }
+  }
+
   // After a missing record, they're neither taken to have left nor to have stayed.
   claim every at, entry in entries {
     if is_latest(entries, at, minute)
@@ -243,6 +307,7 @@ pub proof fn whereabouts_follow_the_entries(
   // Otherwise they're where their latest entry left them.
   claim every at, entry in entries {
     if is_latest(entries, at, minute)
+        and entry.time.latest <= minute
         and (entry.time.earliest == minute or not lacks_record(entries, at, longest_outing)) {
       if puts_in_a_room(entry.action) {
         found is :inside(room) and last_named_room(entries, at) == room

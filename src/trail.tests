@@ -79,3 +79,81 @@ test "nobody arrives in two rooms in one minute" {
     none,
   ) fails Conflict { reason: :same_minute, .. }
 }
+
+// Each entry is given as its earliest minute, its latest and its action.
+fn follow_ranges(timed: [(Minute, Minute, Action)], longest_outing: Length? = none) -> List<Step> {
+  entries = timed.map(((earliest, latest, action)) => Entry {
+    time: Time { earliest, latest },
+    action,
+    line: 1,
+  })
+
+  follow(entries, longest_outing)
+}
+
+test "a range is in doubt until its last minute, and then takes effect" {
+  steps = follow_ranges([
+    (10, 15, :arrive(0)),
+    (20, 25, :step_out),
+    (30, 35, :come_back(1)),
+    (40, 45, :depart),
+  ])
+  expect steps.all(step => step.gap is none)
+  expect [9, 25, 29, 45].all(minute => whereabouts(steps, minute) == :in_no_room)
+  expect [10, 14, 20, 24].all(minute => whereabouts(steps, minute) == :perhaps(0))
+  expect [15, 19].all(minute => whereabouts(steps, minute) == :inside(0))
+  expect [30, 34, 40, 44].all(minute => whereabouts(steps, minute) == :perhaps(1))
+  expect [35, 39].all(minute => whereabouts(steps, minute) == :inside(1))
+}
+
+test "a range is in doubt in its first minute, even if the entry before it is in that minute" {
+  steps = follow_ranges([(each(5, 10), 10, :arrive(0)), (10, 20, :depart)])
+  expect whereabouts(steps, 10) == :perhaps(0)
+}
+
+test "a range that a gap follows doesn't vouch for its last minute, but a sighting then does" {
+  expect whereabouts(follow_ranges([(10, 20, :arrive(0))]), 20) == :perhaps(0)
+  expect whereabouts(follow_ranges([(10, 20, :arrive(0)), (20, 20, :seen(0))]), 20) == :inside(0)
+}
+
+test "an outing is too long if it could have been, even if its two ends share a minute" {
+  timed: List<(Minute, Minute, Action)> = [
+    (0, 0, :arrive(0)),
+    (10, 20, :step_out),
+    (each(20, 25), 30, :come_back(none)),
+  ]
+  expect follow_ranges(timed, 20)[1].gap is none
+
+  steps = follow_ranges(timed, 19)
+  expect steps[1].gap == :longer_than(19)
+  expect whereabouts(steps, each(10..30)) == :perhaps(0)
+}
+
+test "no record goes missing in a minute that a range shares" {
+  expect follow_ranges([
+    (each(5, 10), 10, :arrive(0)),
+    (10, each(10, 15), each(:arrive(0), :come_back(none))),
+  ]) fails Conflict { reason: :same_minute, .. }
+}
+
+test "an overlap is refused as one, and not as the contradiction that it makes" {
+  expect follow_ranges([(10, 20, :step_out), (15, each(15, 20, 25), :arrive(0))]) fails Conflict {
+    reason: :overlaps(_),
+    ..,
+  }
+}
+
+test "a range can't end a gap in another room" {
+  before: Action = each(:seen(0), :step_out)
+  room: Room = each(0, 1)
+  timed: List<(Minute, Minute, Action)> = [
+    (0, 0, :arrive(0)),
+    (10, 10, before),
+    (20, 30, each(:arrive(room), :come_back(room))),
+  ]
+  if room == 0 {
+    expect whereabouts(follow_ranges(timed, 19), each(11, 20, 29)) == :perhaps(0)
+  } else {
+    expect follow_ranges(timed, 19) fails Conflict { reason: :two_rooms(0, 1), .. }
+  }
+}
