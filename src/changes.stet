@@ -54,16 +54,25 @@ pub fn describe(today: Day, room: Room, minute: Minute, changes: [Change]) -> Li
 }
 
 fn event(today: Day, person: Person, room: Room, minute: Minute) -> Text {
-  steps = person.steps.filter(step => step.entry.time.earliest == minute)
+  steps = person.steps.filter(
+    step => step.entry.time.earliest == minute or step.entry.time.latest == minute
+  )
   if not steps.is_empty() {
     return steps
-      .map(step => "{recorded(today, person, room, step)} (line {step.entry.line})")
+      .map(step => "{recorded(today, person, room, step)} {source(step.entry, minute)}")
       .join(" and ")
   }
 
   last = person.steps.last_where(step => step.entry.time.latest < minute)
     else panic("a change comes from an entry, or from the gap after one")
   unrecorded(person, last)
+}
+
+// Cites an entry that starts or ends in this minute.
+fn source(entry: trail.Entry, minute: Minute) -> Text {
+  if entry.time.is_exact() { return "(line {entry.line})" }
+  end = if minute == entry.time.earliest { "earliest" } else { "latest" }
+  "at the {end} ({entry.time.text()}, line {entry.line})"
 }
 
 fn recorded(today: Day, person: Person, room: Room, step: Step) -> Text {

@@ -313,23 +313,23 @@ fn Logbook.add_line(edit self, creche: Register, line: typed.Line) {
 
 fn is_date(line: typed.Line) -> Bool { line.text.cut(':').0.trim().equals_no_case_ascii("date") }
 
-// Reads `TIME VERB ROOM: NAME, NAME`, where some verbs take no room.
+// Reads `TIME VERB ROOM: NAME, NAME`, where some verbs take no room, and some no range for TIME.
 fn read_event(creche: Register, line: typed.Line) -> Event {
   claim if succeeds { result.entry.line == line.number }
 
   (first_word, rest) = line.text.cut(' ')
-  minute = typed.time_of_day(first_word)
+  when = typed.time_or_range(first_word)
   (head, names) = typed.split(rest else "")
   (word, room_name) = head.cut(' ')
   verb = Verb.from_name(word.lower_ascii())
     else fail mistake("\"{word}\" isn't one of {Verb.all.map(each => each.name).join(", ")}")
 
   action = verb.action(room_name.map(name => creche.find_room(name)))
-  Event {
-    verb,
-    entry: Entry { time: clock.exactly(minute), action, line: line.number },
-    names: typed.names(names),
+  if not when.is_exact() and not action.takes_range() {
+    fail mistake("{verb.name} needs an exact time, not a range")
   }
+
+  Event { verb, entry: Entry { time: when, action, line: line.number }, names: typed.names(names) }
 }
 
 fn Verb.action(self, room: Room?) -> Action {
@@ -360,7 +360,8 @@ fn explain(creche: Register, name: Str, conflict: trail.Conflict) -> Text {
   entry = conflict.entry
   at = clock.format(entry.time.earliest)
   match conflict.reason {
-    :not_arrived => "{name} isn't at the crèche at {at}: is an arrival missing, or a time wrong?"
+    :not_arrived => "{name} isn't at the crèche at {at}: is an arrival missing, or a time wrong? "
+      + "If nobody noted when they came, give the arrival a range such as 07:00-07:45"
     :missing_move(room) => "the log has {name} in {creche.rooms[room]} at {at}: is a move missing?"
     :already_there(room) =>
       "{name}'s room is already {creche.rooms[room]} at {at}: is an earlier move missing?"

@@ -99,7 +99,8 @@ test "each person's first contradiction is reported" {
     """)
     == [
       "1: Ravi has two entries at 07:00 that don't fit together in this order",
-      "2: Kavin isn't at the crèche at 01:30: is an arrival missing, or a time wrong?",
+      "2: Kavin isn't at the crèche at 01:30: is an arrival missing, or a time wrong? "
+        + "If nobody noted when they came, give the arrival a range such as 07:00-07:45",
       "3: the log has Nila in Babies at 09:00: is a move missing?",
       "4: Amal's room is already Babies at 09:00: is an earlier move missing?",
       "5: no ratio covers Vimal, who is 79 months old",
@@ -212,4 +213,50 @@ test "just the entries before opening time are refused, each by its line" (
 
   expect early.is_empty()
   expect rebuilt == rebuild(register.parse(sample.register_text), acted.log)
+}
+
+test "a range that's badly written is refused by its line" {
+  expect problems_in("""
+    07:45-07:00 arrive Babies: Kavin
+    07:00-7.00 arrive Babies: Kavin
+    07:00- 07:45 arrive Babies: Kavin
+    07:00 - 07:45 arrive Babies: Kavin
+    07:00-07:15-07:45 arrive Babies: Kavin
+    23:00-24:00 arrive Babies: Kavin
+    -07:45 arrive Babies: Kavin
+    """)
+    == [
+      "1: the second time in \"07:45-07:00\" must be later than the first",
+      "2: the second time in \"07:00-7.00\" must be later than the first",
+      "3: \"07:00-\" isn't a range such as 07:00-07:45",
+      "4: \"-\" isn't one of arrive, move, seen, gone, break, back, leave, feed, fed, pickup",
+      "5: \"07:00-07:15-07:45\" isn't a range such as 07:00-07:45",
+      "6: \"23:00-24:00\" isn't a range such as 07:00-07:45",
+      "7: \"-07:45\" isn't a time such as 07:30 or 14:05",
+    ]
+}
+
+test "move, seen and gone take no range" {
+  (verb, room) = each(("move", "Garden"), ("seen", "Babies"), ("gone", ""))
+  expect problems_in("07:00 arrive Babies: Kavin\n08:00-08:01 {verb} {room}: Kavin")
+    == ["2: {verb} needs an exact time, not a range"]
+}
+
+test "two entries overlap just if a range shares more than an end minute, in either order typed" {
+  (from, until) = each((2, 2), (2, 3), (2, 4))
+  start = each(1..=5)
+  end = start + each(0..=4)
+  arrival = clock.Time { earliest: from, latest: until }.text()
+  pickup = clock.Time { earliest: start, latest: end }.text()
+  lines = ["{arrival} arrive Babies: Kavin", "{pickup} pickup: Kavin"]
+  first = each(0, 1)
+  problems = problems_in("{lines[first]}\n{lines[1 - first]}").join("\n")
+
+  is_overlap = start < until and from < end
+  expect problems.contains("overlap") == is_overlap
+  expect problems.is_empty() == (until <= start and (arrival != pickup or first == 0))
+  if is_overlap {
+    expect problems.contains("{arrival} (line {1 + first})")
+    expect problems.contains("{pickup} (line {2 - first})")
+  }
 }

@@ -96,6 +96,19 @@ pub fn time_of_day(text: Str) -> clock.Minute {
   clock.parse(text) else fail mistake("\"{text}\" isn't a time such as 07:30 or 14:05")
 }
 
+// Reads a time, or a range such as 07:00-07:45.
+pub fn time_or_range(text: Str) -> clock.Time {
+  (first, rest) = text.cut('-')
+  (some(earliest), some(second)) =
+    (clock.parse(first), rest) else return clock.exactly(time_of_day(text))
+  latest = clock.parse(second) else fail mistake("\"{text}\" isn't a range such as 07:00-07:45")
+  if latest <= earliest {
+    fail mistake("the second time in \"{text}\" must be later than the first")
+  }
+
+  clock.Time { earliest, latest }
+}
+
 // Fails if there are any problems, and lists them in the order of their lines.
 pub fn refuse_any(problems: [Problem]) {
   if not problems.is_empty() {
@@ -122,4 +135,17 @@ test "a line's number is its place in the file, however each line ends" (typed: 
   }
 
   expect lines(text).map(line => (line.number, line.text)) == expected
+}
+
+test "two times are a range just if the second is later" (
+  earliest: clock.Minute,
+  other: clock.Minute,
+) {
+  latest = each(other, earliest, min(earliest + 1, 1439))
+  text = "{clock.format(earliest)}-{clock.format(latest)}"
+  if earliest < latest {
+    expect time_or_range(text) == clock.Time { earliest, latest }
+  } else {
+    expect time_or_range(text) fails Mistake { .. }
+  }
 }
