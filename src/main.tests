@@ -654,6 +654,59 @@ test "a range can't start before opening, and opens and --at take none" with sce
   })
 }
 
+test "a visit is flagged if it could have been too long" with scenarios {
+  log = """
+    date: 2027-01-07
+    07:00 arrive Babies: Malar, Kavin, Kayal
+    07:00-07:20 arrive Babies: Nila
+    09:00 feed: Kavin
+    09:00-09:46 fed: Kavin
+    11:00-11:10 feed: Kayal
+    11:56-12:05 fed: Kayal
+    16:30 pickup: Kavin, Kayal
+    17:00 gone: Nila
+    17:00 leave: Malar
+    """
+  stdout = """
+    Carers and children on 2027-01-07
+    0 definite shortfalls, 0 possible shortfalls
+    1 missing pickup, 2 other missing records
+
+    MISSING PICKUPS
+      Nila (Babies): no pickup recorded between 07:00-07:20 (line 3) and 17:00 (line 9).
+
+    OTHER MISSING RECORDS
+      Kavin (Babies): feeding visit from 09:00 (line 4) to 09:00-09:46 (line 5) may be longer than 45 minutes. Records may be missing.
+      Kayal (Babies): feeding visit from 11:00-11:10 (line 6) to 11:56-12:05 (line 7) is longer than 45 minutes. Records may be missing.
+
+    ROOM BY ROOM
+
+    Babies
+      from   children  carers  needed  short?  what changed
+      07:00  2-3       1       1               Malar, Kavin, Kayal arrived (line 2)
+                                               Nila arrived at the earliest (07:00-07:20, line 3)
+      09:00  1-3       1       1               Kavin went out for a feeding visit (line 4) and came back from a feeding visit at the earliest (09:00-09:46, line 5)
+      09:46  2-3       1       1               Kavin came back from a feeding visit at the latest (09:00-09:46, line 5)
+      11:00  1-3       1       1               Kayal went out for a feeding visit at the earliest (11:00-11:10, line 6)
+      12:05  2-3       1       1               Kayal came back from a feeding visit at the latest (11:56-12:05, line 7)
+      16:30  0-1       1       0-1             Kavin, Kayal picked up (line 8)
+      17:00  0         0       0               Malar went off duty (line 10)
+                                               Nila found gone (line 9)
+
+    Toddlers: nobody was recorded here.
+
+    """
+  expect_day(both_settings, log, CommandResult { exit_code: 1, stdout })
+}
+
+test "a visit whose shortest reading is just the limit only may be longer" with scenarios {
+  with_tool(() => {
+    write_file("register", "{sample.register_text}\n{both_settings}")
+    write_file("log", "{good_log}\n09:00-09:10 feed: Kavin\n09:55-10:00 fed: Kavin")
+    expect run_command("register log").stdout.contains("(line 6) may be longer than 45 minutes.")
+  })
+}
+
 const example_register: [u8] = embed "../example/register.txt"
 const example_day: [u8] = embed "../example/day.txt"
 const example_report: [u8] = embed "../example/report.txt"

@@ -84,7 +84,9 @@ fn missing_text(today: Day, record: Missing) -> Text {
     :come_back => "return from a {words.outing}"
     :longer_than(limit) => {
       end = record.next else panic("an outing with a length has an end")
-      return "{who}: {words.outing} from {last} to {end.citation()} is longer than "
+      shortest = end.time.earliest - record.step.entry.time.latest
+      verb = if shortest > limit { "is" } else { "may be" }
+      return "{who}: {words.outing} from {last} to {end.citation()} {verb} longer than "
         + "{limit.with_noun("minute")}. Records may be missing."
     }
   }
