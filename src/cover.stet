@@ -4,18 +4,29 @@ import ./day { Day }
 import ./ratios { Staffing }
 import ./shortfalls { Shortfall }
 import ./spans { Span }
-import ./trail { Room }
+import ./trail { Room, Step }
 
 // The room could do without any `count` of these carers, all at the same time.
 pub data Offer { room: Room, count: Int, carers: List<Size> }
 
 // How all the rooms stood in one minute. Those in `doubtful` had someone to spare only if the gaps
-// in the log fell their way.
-pub data Survey { offers: List<Offer>, doubtful: List<Room>, short: List<Room> }
+// in the log fell their way. `uncertain` has those of them in which someone was within a range.
+pub data Survey {
+  offers: List<Offer>,
+  doubtful: List<Room>,
+  uncertain: List<Room>,
+  short: List<Room>,
+}
 
 // Part of a shortfall in which nothing changed. `rivals` are the other rooms that may have needed
-// the carers on offer.
-pub data Cover { staffing: Staffing, offers: List<Offer>, doubtful: List<Room>, rivals: List<Room> }
+// the carers on offer. Times are uncertain if someone was within a range in one of `doubtful`.
+pub data Cover {
+  staffing: Staffing,
+  offers: List<Offer>,
+  doubtful: List<Room>,
+  are_times_uncertain: Bool,
+  rivals: List<Room>,
+}
 
 pub data Stretch { span: Span, cover: Cover }
 
@@ -43,12 +54,25 @@ pub spec fn are_the_offers(today: Day, minute: Minute, offers: [Offer]) -> Bool 
   }
 }
 
-pub spec fn is_survey_of(today: Day, minute: Minute, found: Survey) -> Bool {
-  are_the_offers(today, minute, found.offers) and every room in 0..today.rooms.size {
-    staffing = today.staffing(room, minute)
-    found.short.has(room) == (staffing.verdict() != :met)
-      and found.doubtful.has(room) == (staffing.spare() == 0 and staffing.may_have_spare())
+// Whether someone may or may not have entered the room yet, or left it, for all that a range says.
+pub spec fn has_range(today: Day, room: Room, minute: Minute) -> Bool {
+  any person in today.people {
+    any step in person.steps {
+      step.room == room and step.entry.time.earliest <= minute < step.entry.time.latest
+    }
   }
+}
+
+pub spec fn is_survey_of(today: Day, minute: Minute, found: Survey) -> Bool {
+  are_the_offers(today, minute, found.offers)
+    and (every room in found.doubtful { room < today.rooms.size })
+    and every room in 0..today.rooms.size {
+      staffing = today.staffing(room, minute)
+      found.short.has(room) == (staffing.verdict() != :met)
+        and found.doubtful.has(room) == (staffing.spare() == 0 and staffing.may_have_spare())
+        and found.uncertain.has(room)
+          == (found.doubtful.has(room) and has_range(today, room, minute))
+    }
 }
 
 pub spec fn are_surveys_of(today: Day, by_minute: [Survey]) -> Bool {
@@ -61,6 +85,8 @@ pub spec fn is_cover_of(today: Day, room: Room, minute: Minute, found: Cover) ->
   found.staffing == today.staffing(room, minute)
     and are_the_offers(today, minute, found.offers)
     and (every offer in found.offers { offer.room != room })
+    and found.are_times_uncertain
+      == (any other in found.doubtful { has_range(today, other, minute) })
     and every other in 0..today.rooms.size {
       staffing = today.staffing(other, minute)
       if found.offers.is_empty() {
@@ -85,10 +111,18 @@ fn offer_from(today: Day, room: Room, minute: Minute) -> Offer {
   Offer { room, count: today.staffing(room, minute).spare(), carers: carers.map(one => one.person) }
 }
 
-fn survey(today: Day, minute: Minute) -> Survey {
+spec fn are_ranges_of(today: Day, ranges: [Step]) -> Bool {
+  every step: Step {
+    ranges.has(step)
+      == (not step.entry.time.is_exact() and any person in today.people { person.steps.has(step) })
+  }
+}
+
+fn survey(today: Day, ranges: [Step], minute: Minute) -> Survey {
+  proved require are_ranges_of(today, ranges)
   claim is_survey_of(today, minute, result)
 
-  var found = Survey { offers: [], doubtful: [], short: [] }
+  var found = Survey { offers: [], doubtful: [], uncertain: [], short: [] }
   for room in 0..today.rooms.size {
     invariant every offer in found.offers { is_safe(today, minute, offer) }
     invariant every done in 0..room {
@@ -108,12 +142,19 @@ fn survey(today: Day, minute: Minute) -> Survey {
           and today.staffing(other, minute).may_have_spare())
     }
 
+    invariant every other: Room {
+      found.uncertain.has(other) == (found.doubtful.has(other) and has_range(today, other, minute))
+    }
+
     staffing = today.staffing(room, minute)
     if staffing.verdict() != :met { found.short.push(room) }
     if staffing.spare() > 0 {
       found.offers.push(offer_from(today, room, minute))
     } else if staffing.may_have_spare() {
       found.doubtful.push(room)
+      if ranges.any(step => step.room == room and step.entry.time.is_unsettled_at(minute)) {
+        found.uncertain.push(room)
+      }
     }
   }
 
@@ -124,7 +165,10 @@ fn survey(today: Day, minute: Minute) -> Survey {
 pub fn surveys(today: Day) -> List<Survey> {
   claim are_surveys_of(today, result)
 
-  List.filled_by(minutes_in_day, minute => survey(today, minute))
+  // These are picked out once, so that a log with no ranges doesn't pay for a search each minute.
+  ranges =
+    today.people.flat_map(person => person.steps.filter(step => not step.entry.time.is_exact()))
+  List.filled_by(minutes_in_day, minute => survey(today, ranges, minute))
 }
 
 fn cover_of(today: Day, room: Room, minute: Minute, found: Survey) -> Cover {
@@ -132,11 +176,13 @@ fn cover_of(today: Day, room: Room, minute: Minute, found: Survey) -> Cover {
   proved require today.staffing(room, minute).verdict() != :met
   claim is_cover_of(today, room, minute, result)
 
-  Survey { offers, doubtful, short } = found
+  Survey { offers, doubtful, uncertain, short } = found
+  named: List<Room> = if offers.is_empty() { doubtful.filter(other => other != room) } else { [] }
   Cover {
     staffing: today.staffing(room, minute),
     offers,
-    doubtful: if offers.is_empty() { doubtful.filter(other => other != room) } else { [] },
+    doubtful: named,
+    are_times_uncertain: named.any(other => uncertain.has(other)),
     rivals: if offers.is_empty() { [] } else { short.filter(other => other != room) },
   }
 }

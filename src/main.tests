@@ -707,6 +707,52 @@ test "a visit whose shortest reading is just the limit only may be longer" with 
   })
 }
 
+test "nobody is spare for certain while their arrival's time is uncertain" with scenarios {
+  log = """
+    date: 2027-01-07
+    07:00 arrive Babies: Malar, Kavin, Kayal, Nila, Amal
+    07:00 arrive Toddlers: Devi, Ravi
+    7.10-7.30 arrive Toddlers: Rani
+    08:00-08:15 pickup: Ravi
+    09:00 pickup: Kavin, Kayal, Nila, Amal
+    09:00 leave: Malar, Devi, Rani
+    """
+  stdout = """
+    Carers and children on 2027-01-07
+    1 definite shortfall, 0 possible shortfalls
+    0 missing pickups, 0 other missing records
+
+    SHORTFALLS
+
+    Babies, 07:00-09:00 (120 minutes): definite shortfall
+      Began when: Kavin, Kayal, Nila, Amal arrived (line 2)
+      when         children  carers  needed  spare in another room
+      07:00-07:10  4         1       2       nobody
+      07:10-07:30  4         1       2       nobody for certain (times uncertain in Toddlers)
+      07:30-08:15  4         1       2       Toddlers: any 1 of Devi, Rani
+      08:15-09:00  4         1       2       Toddlers: Devi, Rani
+
+    ROOM BY ROOM
+
+    Babies
+      from   children  carers  needed  short?  what changed
+      07:00  4         1       2       YES     Malar, Kavin, Kayal, Nila, Amal arrived (line 2)
+      09:00  0         0       0               Malar went off duty (line 7)
+                                               Kavin, Kayal, Nila, Amal picked up (line 6)
+
+    Toddlers
+      from   children  carers  needed  short?  what changed
+      07:00  1         1       1               Devi, Ravi arrived (line 3)
+      07:10  1         1-2     1               Rani arrived at the earliest (07:10-07:30, line 4)
+      07:30  1         2       1               Rani arrived at the latest (07:10-07:30, line 4)
+      08:00  0-1       2       0-1             Ravi picked up at the earliest (08:00-08:15, line 5)
+      08:15  0         2       0               Ravi picked up at the latest (08:00-08:15, line 5)
+      09:00  0         0       0               Devi, Rani went off duty (line 7)
+
+    """
+  expect_day(both_settings, log, CommandResult { exit_code: 1, stdout })
+}
+
 const example_register: [u8] = embed "../example/register.txt"
 const example_day: [u8] = embed "../example/day.txt"
 const example_report: [u8] = embed "../example/report.txt"

@@ -123,7 +123,8 @@ fn cover_row(today: Day, room: Room, stretch: cover.Stretch) -> List<Text> {
 fn cover_text(today: Day, found: cover.Cover) -> Text {
   if found.offers.is_empty() {
     if found.doubtful.is_empty() { return "nobody" }
-    return "nobody for certain (records missing in {room_names(today, found.doubtful)})"
+    why = if found.are_times_uncertain { "times uncertain" } else { "records missing" }
+    return "nobody for certain ({why} in {room_names(today, found.doubtful)})"
   }
 
   offers = found.offers.map(offer => offer_text(today, offer)).join("; ")

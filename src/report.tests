@@ -154,3 +154,21 @@ test "a room is said to have had nobody recorded only if no line names it" (visi
     expect room_section(today, room).contains("nobody was recorded") == not log.contains(name)
   }
 }
+
+test "times are uncertain only while someone is within a range in a room that the row names" {
+  today = day_of("""
+    07:00 arrive Babies: Kavin
+    07:00-07:50 arrive Babies: Nila
+    07:00-07:50 arrive Garden: Ravi
+    07:00-07:10 arrive Toddlers: Malar
+    07:20-07:30 arrive Toddlers: Malar
+    07:50 pickup: Kavin, Nila, Ravi
+    """)
+  section = shortfall_section(today, cover.surveys(today), shortfalls.in_room(today, 0)[0])
+  expect section.lines()[4..] == [
+    "  07:00-07:10  1-2       0       1       nobody for certain (times uncertain in Toddlers)",
+    "  07:10-07:20  1-2       0       1       nobody for certain (records missing in Toddlers)",
+    "  07:20-07:30  1-2       0       1       nobody for certain (times uncertain in Toddlers)",
+    "  07:30-07:50  1-2       0       1       nobody for certain (records missing in Toddlers)",
+  ]
+}
