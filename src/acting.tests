@@ -1,5 +1,5 @@
-// Acts out a random day, and types it up with some records left out. It shares no code with the
-// program.
+// Acts out a random day, and types it up with some records left out and some times as ranges. It
+// shares no code with the program.
 import random
 
 pub const room_names: List<Text> = ["Babies", "Toddlers", "Garden"]
@@ -32,8 +32,23 @@ pub fn Place.room(self) -> Str {
   }
 }
 
-// Something that happened, and where it left the actor. `line` is 0 until it's typed.
-pub data Act { minute: Int, words: Text, place: Place, is_recorded: Bool, line: Int = 0 }
+// Something that happened, and where it left the actor. `line` is 0 until it's typed. It really
+// happened in `minute`, and is typed as between `earliest` and `latest`.
+pub data Act {
+  minute: Int,
+  earliest: Int,
+  latest: Int,
+  words: Text,
+  place: Place,
+  is_recorded: Bool,
+  line: Int = 0,
+}
+
+pub fn Act.is_range(self) -> Bool { @earliest < @latest }
+
+pub fn Act.typed_time(self) -> Text {
+  time_text(@earliest) + if @is_range() { "-{time_text(@latest)}" } else { "" }
+}
 
 // The longest feeding visit, in minutes. In this range a day has visits on both sides of it.
 pub type Limit = Int where 1 <= it <= 20
@@ -41,12 +56,12 @@ pub type Limit = Int where 1 <= it <= 20
 // `acts` has a list for each actor, in the order that they happened.
 pub data Acted { log: Text, acts: List<List<Act>>, limit: Limit? }
 
-// Whether the two would read as one feeding visit that's over the limit.
+// Whether the two would read as one feeding visit that could be over the limit.
 pub fn is_long_visit(start: Act, end: Act, limit: Limit?) -> Bool {
   limit is some(minutes)
     and start.words == "feed"
     and end.words.starts_with("fed")
-    and end.minute > start.minute + minutes
+    and end.latest > start.earliest + minutes
 }
 
 pub fn time_text(minute: Int) -> Text { "{(minute / 60).zero_pad(2)}:{(minute % 60).zero_pad(2)}" }
@@ -104,7 +119,14 @@ fn acts_of(edit rng: random.Rng, actor: Actor, is_careless: Bool) -> List<Act> {
       (words, place, is_optional) = next_act(edit rng, actor, acts.last(), is_closing)
       is_left_out =
         is_careless and is_optional and can_go_unrecorded(acts, minute, place) and rng.below(3) == 0
-      acts.push(Act { minute, words, place, is_recorded: not is_left_out })
+      acts.push(Act {
+        minute,
+        earliest: minute,
+        latest: minute,
+        words,
+        place,
+        is_recorded: not is_left_out,
+      })
 
       // One act makes another in the same minute likelier.
       odds = 4
@@ -130,25 +152,56 @@ fn run_visits_together(edit acts: List<Act>, limit: Limit?) {
   }
 }
 
-pub fn act_out(seed: Int, is_careless: Bool, limit: Limit? = none) -> Acted {
-  var rng = random.new(seed), acts = List<List<Act>>(), typing_order = List<(Actor, Int)>()
+// Widens about half the times into ranges, each of which the log should accept.
+fn blur_times(edit rng: random.Rng, edit acts: List<Act>, limit: Limit?) {
+  for at in 0..acts.size {
+    var act = acts[at]
+    if not act.is_recorded or act.words.cut(' ').0 is "move" | "seen" | "gone" { continue }
+    if rng.below(2) == 0 { continue }
+    act.earliest = max(act.minute - rng.below(10), 0)
+    act.latest = min(act.minute + rng.below(10), last_minute)
+
+    // Neighbours may share an end minute, unless something was left out between them.
+    if acts[at + 1..].first_where(later => later.is_recorded) is some(next) {
+      act.latest = min(act.latest, next.minute - if acts[at + 1].is_recorded { 0 } else { 1 })
+    }
+
+    if acts[..at].last_where(earlier => earlier.is_recorded) is some(last) {
+      is_direct = acts[at - 1].is_recorded
+      act.earliest = max(act.earliest, last.latest + if is_direct { 0 } else { 1 })
+      is_in_doubt = not is_direct or is_long_visit(last, act, limit)
+      if is_in_doubt and act.place is :inside(room) and room != last.place.room() { continue }
+    }
+
+    acts[at] = act
+  }
+}
+
+pub fn act_out(
+  seed: Int,
+  is_careless: Bool,
+  limit: Limit? = none,
+  is_rushed: Bool = false,
+) -> Acted {
+  var rng = random.new(seed), acts = List<List<Act>>(), typing_order = List<(Actor, Text)>()
   for actor in Actor.all {
     acts.push(acts_of(edit rng, actor, is_careless))
     if is_careless { run_visits_together(edit acts[Int(actor)], limit) }
+    if is_rushed { blur_times(edit rng, edit acts[Int(actor)], limit) }
     for act in acts[Int(actor)] {
-      if act.is_recorded { typing_order.push((actor, act.minute)) }
+      if act.is_recorded { typing_order.push((actor, act.typed_time())) }
     }
   }
 
-  // The lines are typed in any order, except that one actor's in one minute keep theirs.
+  // The lines are typed in any order, except that one actor's with the same time keep theirs.
   rng.shuffle(edit typing_order)
   var log = "date: 2027-01-07\n"
-  for at, (actor, minute) in typing_order {
+  for at, (actor, when) in typing_order {
     edit act = acts[Int(actor)].first_where(
-      each => each.is_recorded and each.minute == minute and each.line == 0
+      each => each.is_recorded and each.typed_time() == when and each.line == 0
     ) else panic("each turn is for an act")
     act.line = at + 2
-    log.add("{time_text(minute)} {act.words}: {actor.label}\n")
+    log.add("{when} {act.words}: {actor.label}\n")
   }
 
   Acted { log, acts, limit }
@@ -168,15 +221,24 @@ pub fn Acted.is_in_doubt_after(self, actor: Actor, at: Int) -> Bool {
   not next.is_recorded or is_long_visit(acts[at], next, @limit)
 }
 
+// Whether the actor is within a range in which they enter the room or leave it.
+pub fn Acted.is_within_range(self, actor: Actor, room: Str, minute: Int) -> Bool {
+  acts = @acts[Int(actor)][..]
+  at = acts.find_where(act => act.earliest <= minute < act.latest) else return false
+  room == acts[if acts[at].place is :home { at - 1 } else { at }].place.room()
+}
+
 pub type Known = absent | maybe | there
 
 // What the log lets anyone know. This goes by which acts were really left out, where the program
 // has to work that out from the entries that weren't.
 pub fn Acted.known(self, actor: Actor, room: Str, minute: Int) -> Known {
+  if @is_within_range(actor, room, minute) { return :maybe }
   acts = @acts[Int(actor)][..]
-  at = acts.find_last_where(act => act.is_recorded and act.minute <= minute) else return :absent
+  at = acts.find_last_where(act => act.is_recorded and act.latest <= minute) else return :absent
   if acts[at].place.room() != room { return :absent }
-  if acts[at].minute < minute and @is_in_doubt_after(actor, at) { return :maybe }
+  is_vouched_for = not acts[at].is_range() and acts[at].minute == minute
+  if not is_vouched_for and @is_in_doubt_after(actor, at) { return :maybe }
   if acts[at].place is :inside(_) { :there } else { :absent }
 }
 
@@ -199,4 +261,13 @@ test "with a limit, the days have two visits that read as one, and visits that a
   expect lives.any(
     acts => acts.chunks(2).any(two => two.size == 2 and is_long_visit(two[0], two[1], 5))
   )
+}
+
+test "rushed days have a range on each verb that takes one, and ranges that share an end minute" {
+  lives = List.filled_by(10, seed => act_out(seed, true, 5, true)).flat_map(acted => acted.acts)
+  ranges = lives.flat_map(acts => acts.filter(act => act.is_range()))
+  expect Set.of(ranges.map(act => "{act.words.cut(' ').0}")).size == 7
+  expect lives.any(acts => acts.chunks(2).any(two => {
+    two.size == 2 and two.all(act => act.is_range()) and two[0].latest == two[1].earliest
+  }))
 }

@@ -46,8 +46,9 @@ test "the report agrees with what really happened" (
   is_careless: Bool,
   is_strict: Bool,
   limit: Limit?,
+  is_rushed: Bool,
 ) {
-  acted = act_out(seed, is_careless, limit)
+  acted = act_out(seed, is_careless, limit, is_rushed)
   today = rebuilt(acted, is_strict)
   text = report.whole_day(today, of(today))
 
@@ -68,7 +69,7 @@ test "the report agrees with what really happened" (
     if not lines[0].ends_with(" shortfall") { continue }
     room = lines[0].cut(',').0
     is_definite = lines[0].ends_with("definite shortfall")
-    expect is_definite or is_careless or text.contains(" is longer than ")
+    expect is_definite or is_careless or is_rushed or text.contains(" is longer than ")
     expect lines[1].contains(" when: ")
 
     for row in lines.map(line => line.trim()).filter(line => line[0].is_digit()) {
@@ -93,11 +94,12 @@ test "the report agrees with what really happened" (
   }
 }
 
-fn entry_text(act: Act) -> Text { "{time_text(act.minute)} (line {act.line})" }
+fn entry_text(act: Act) -> Text { "{act.typed_time()} (line {act.line})" }
 
 fn missing_text(acted: Acted, last: Act, left_out: [Act], next: Act?) -> Text {
   if next is some(end) and acted.limit is some(limit) and acting.is_long_visit(last, end, limit) {
-    return "feeding visit from {entry_text(last)} to {entry_text(end)} is longer than "
+    verb = if end.earliest <= last.latest + limit { "may be" } else { "is" }
+    return "feeding visit from {entry_text(last)} to {entry_text(end)} {verb} longer than "
       + "{limit.with_noun("minute")}. Records may be missing."
   }
 
@@ -118,7 +120,7 @@ fn missing_section(acted: Acted, title: Str, wants_pickups: Bool) -> Text {
       left_out = acts[at + 1..].split_where(act => act.is_recorded)[0]
       if (left_out.last()?.words == "pickup") != wants_pickups { continue }
       what = missing_text(acted, last, left_out, acts.get(at + 1 + left_out.size))
-      lines.push((last.minute, "  {actor.label} ({last.place.room()}): {what}\n"))
+      lines.push((last.earliest, "  {actor.label} ({last.place.room()}): {what}\n"))
     }
   }
 
@@ -140,8 +142,9 @@ test "the missing records are just those that were left out, and the visits that
   seed: Int,
   is_careless: Bool,
   limit: Limit?,
+  is_rushed: Bool,
 ) {
-  acted = act_out(seed, is_careless, limit)
+  acted = act_out(seed, is_careless, limit, is_rushed)
   today = rebuilt(acted, false)
   text = report.whole_day(today, of(today))
   pickups = missing_section(acted, "MISSING PICKUPS", true)
@@ -195,8 +198,9 @@ test "--at names those who were there, and only those who may have been" (
   is_careless: Bool,
   is_strict: Bool,
   limit: Limit?,
+  is_rushed: Bool,
 ) {
-  acted = act_out(seed, is_careless, limit)
+  acted = act_out(seed, is_careless, limit, is_rushed)
   today = rebuilt(acted, is_strict)
   found = of(today)
   pickups = missing_section(acted, "MISSING PICKUPS IN THE WHOLE DAY", true)
@@ -239,8 +243,8 @@ fn named_in(acted: Acted, lines: [Str], minute: Int) -> List<Actor> {
       .list()[1..]
       .map(rest => rest.cut(')').0.to_int() else panic("a number"))
     for actor in Actor.all.filter(each => line.contains(each.label)) {
-      typed = acted.acts[Int(actor)].filter(act => act.is_recorded and act.minute <= minute)
-      now = typed.filter(act => act.minute == minute)
+      typed = acted.acts[Int(actor)].filter(act => act.is_recorded and act.earliest <= minute)
+      now = typed.filter(act => act.earliest == minute or act.latest == minute)
       expect cited
         == (if now.is_empty() { typed.last_items(1) } else { now[..] }).map(act => act.line)
       named.push(actor)
@@ -293,7 +297,10 @@ fn spare_text(acted: Acted, room: Str, minute: Int, is_strict: Bool) -> Text {
 
   if doubtful.is_empty() { return "nobody" }
   if offers.is_empty() {
-    return "nobody for certain (records missing in {doubtful.join(", ")})"
+    is_uncertain =
+      doubtful.any(other => Actor.all.any(actor => acted.is_within_range(actor, other, minute)))
+    why = if is_uncertain { "times uncertain" } else { "records missing" }
+    return "nobody for certain ({why} in {doubtful.join(", ")})"
   }
 
   offers.join("; ")
@@ -313,8 +320,9 @@ test "each shortfall has the right verdict, causes, counts and spare carers" (
   is_careless: Bool,
   is_strict: Bool,
   limit: Limit?,
+  is_rushed: Bool,
 ) {
-  acted = act_out(seed, is_careless, limit)
+  acted = act_out(seed, is_careless, limit, is_rushed)
   today = rebuilt(acted, is_strict)
   text = report.whole_day(today, of(today))
   var standings = List<Text>(), starts = List<Int>()
@@ -370,8 +378,9 @@ test "a room's table has each change, with its counts and whom it's about" (
   is_careless: Bool,
   is_strict: Bool,
   limit: Limit?,
+  is_rushed: Bool,
 ) {
-  acted = act_out(seed, is_careless, limit)
+  acted = act_out(seed, is_careless, limit, is_rushed)
   today = rebuilt(acted, is_strict)
   text = report.whole_day(today, of(today))
   tables = (text.cut_text("ROOM BY ROOM\n\n").1 else panic("a title")).split_text("\n\n").list()

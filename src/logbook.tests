@@ -192,17 +192,18 @@ test "a refusal says where the log really has someone" (
 test "just the entries before opening time are refused, each by its line" (
   seed: Int,
   is_careless: Bool,
+  is_rushed: Bool,
   opening: u8,
 ) {
-  acted = act_out(seed, is_careless)
+  acted = act_out(seed, is_careless, none, is_rushed)
   opens = Int(opening) % (acting.last_minute + 2)
   creche = register.parse("{sample.register_text}\nopens: {time_text(opens)}")
   early = acted.acts
-    .flat_map(acts => acts.filter(act => act.is_recorded and act.minute < opens))
+    .flat_map(acts => acts.filter(act => act.is_recorded and act.earliest < opens))
     .sorted_by(act => act.line)
     .map(act => Problem {
       line: act.line,
-      message: "{time_text(act.minute)} is before the crèche opens at {time_text(opens)}: "
+      message: "{time_text(act.earliest)} is before the crèche opens at {time_text(opens)}: "
         + "is it on the 24-hour clock?",
     })
 
