@@ -22,9 +22,18 @@ BEGIN {
   }
 }' > day
 
-start=$(date +%s)
-code=0
-"$PROGRAM" register day > out || code=$?
-echo "the large day took $(( $(date +%s) - start )) s"
-[ "$code" = 1 ]
-grep -qx '150 missing pickups, 0 other missing records' out
+# The same day, with each arrival and departure as a range of four minutes.
+awk '$2 ~ /^(arrive|leave|pickup)/ {
+  split($1, time, ":")
+  end = time[1] * 60 + time[2] + 4
+  $1 = sprintf("%s-%d:%02d", $1, end / 60, end % 60)
+} { print }' day > rushed-day
+
+for log in day rushed-day; do
+  start=$(date +%s)
+  code=0
+  "$PROGRAM" register "$log" > out || code=$?
+  echo "the large $log took $(( $(date +%s) - start )) s"
+  [ "$code" = 1 ]
+  grep -qx '150 missing pickups, 0 other missing records' out
+done
