@@ -7,14 +7,23 @@ pub type Minute = Int where 0 <= it < minutes_in_day
 // How long something lasts, in minutes.
 pub type Length = Int where it >= 1
 
+// A large day spends most of its time searching entries, so their size sets its speed.
+pub type SmallMinute = u16 where it < minutes_in_day
+
 // When something happened: in one of these minutes, ends included. It's a range unless they're
 // equal.
-pub data Time { earliest: Minute, latest: Minute } where earliest <= latest
+pub data Time { earliest: SmallMinute, latest: SmallMinute } where earliest <= latest
 
 // An exact time comes before a range that starts in its minute, and after one that ends in it.
 Time is Ordered
 
-pub fn exactly(minute: Minute) -> Time { Time { earliest: minute, latest: minute } }
+pub fn between(earliest: Minute, latest: Minute) -> Time {
+  require earliest <= latest
+
+  Time { earliest: u16(earliest), latest: u16(latest) }
+}
+
+pub fn exactly(minute: Minute) -> Time { between(minute, minute) }
 
 pub fn Time.is_exact(self) -> Bool { @earliest == @latest }
 
@@ -50,9 +59,8 @@ expect parse("7.30") == 450 and parse("7:30") == 450 and parse("23:59") == 1439
 expect parse(each("24:00", "07:60", "7:3", "007:30", "730", ":30", "-1:30", "7:30pm", "")) is none
 expect format(450) == "07:30" and format(minutes_in_day) == "24:00"
 
-expect exactly(450).text() == "07:30"
-  and Time { earliest: 420, latest: 465 }.text() == "07:00-07:45"
+expect exactly(450).text() == "07:30" and between(420, 465).text() == "07:00-07:45"
 
-expect exactly(420) < Time { earliest: 420, latest: 465 } < exactly(465)
+expect exactly(420) < between(420, 465) < exactly(465)
 
 test "a time reads back as it's shown" (minute: Minute) { expect parse(format(minute)) == minute }

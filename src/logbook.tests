@@ -247,8 +247,8 @@ test "two entries overlap just if a range shares more than an end minute, in eit
   (from, until) = each((2, 2), (2, 3), (2, 4))
   start = each(1..=5)
   end = start + each(0..=4)
-  arrival = clock.Time { earliest: from, latest: until }.text()
-  pickup = clock.Time { earliest: start, latest: end }.text()
+  arrival = clock.between(from, until).text()
+  pickup = clock.between(start, end).text()
   lines = ["{arrival} arrive Babies: Kavin", "{pickup} pickup: Kavin"]
   first = each(0, 1)
   problems = problems_in("{lines[first]}\n{lines[1 - first]}").join("\n")

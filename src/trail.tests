@@ -1,4 +1,4 @@
-import ./clock { exactly }
+import ./clock { between, exactly }
 
 // Entries are ten minutes apart, from minute 10.
 fn entries_of(actions: [Action]) -> List<Entry> {
@@ -83,7 +83,7 @@ test "nobody arrives in two rooms in one minute" {
 // Each entry is given as its earliest minute, its latest and its action.
 fn follow_ranges(timed: [(Minute, Minute, Action)], longest_outing: Length? = none) -> List<Step> {
   entries = timed.map(((earliest, latest, action)) => Entry {
-    time: Time { earliest, latest },
+    time: between(earliest, latest),
     action,
     line: 1,
   })

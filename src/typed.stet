@@ -106,7 +106,7 @@ pub fn time_or_range(text: Str) -> clock.Time {
     fail mistake("the second time in \"{text}\" must be later than the first")
   }
 
-  clock.Time { earliest, latest }
+  clock.between(earliest, latest)
 }
 
 // Fails if there are any problems, and lists them in the order of their lines.
@@ -144,7 +144,7 @@ test "two times are a range just if the second is later" (
   latest = each(other, earliest, min(earliest + 1, 1439))
   text = "{clock.format(earliest)}-{clock.format(latest)}"
   if earliest < latest {
-    expect time_or_range(text) == clock.Time { earliest, latest }
+    expect time_or_range(text) == clock.between(earliest, latest)
   } else {
     expect time_or_range(text) fails Mistake { .. }
   }
