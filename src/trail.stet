@@ -1,4 +1,6 @@
 // Follows one person through the day, from the log's entries about them.
+part proofs/trail
+
 import ./clock { Length, Minute, Time }
 
 // A room's position in the register.
