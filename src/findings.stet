@@ -1,4 +1,6 @@
 // All that the supervisor should look into.
+part proofs/findings
+
 import ./clock
 import ./day { Day, Person }
 import ./logbook

@@ -1,4 +1,5 @@
-// Proves that a room's verdict only changes when someone comes or goes.
+// Proves that a room's verdict only changes when someone comes or goes, and that more doubt about
+// who is there only widens its counts.
 part of ratios
 
 pub spec fn are_in_order(occupants: [Occupant]) -> Bool {
@@ -35,6 +36,31 @@ pub proof fn verdicts_need_a_reason(rule: Rule, before: [Occupant], after: [Occu
   fewer_carers(before, after)
   fewer_children_are_less_load(rule, after, before)
   fewer_carers(certain_before, certain_after)
+}
+
+// Whether everyone who is certain in `found` is certain in `really` too, and it leaves out nobody.
+pub spec fn allow_for(found: [Occupant], really: [Occupant]) -> Bool {
+  (every one in found { not one.is_certain or really.has(one) })
+    and every one in really { one.is_among(found) }
+}
+
+pub spec fn Staffing.allows_for(self, really: Staffing) -> Bool {
+  @carers.least <= really.carers.least
+    and really.carers.most <= @carers.most
+    and @needed.least <= really.needed.least
+    and really.needed.most <= @needed.most
+}
+
+pub proof fn more_doubt_widens_the_counts(rule: Rule, found: [Occupant], really: [Occupant]) {
+  require are_in_order(found), are_in_order(really), allow_for(found, really)
+  claim staffing(rule, found).allows_for(staffing(rule, really))
+
+  spec certain = found.filter(one => one.is_certain)
+  spec really_certain = really.filter(one => one.is_certain)
+  fewer_children_are_less_load(rule, certain, really_certain)
+  fewer_carers(certain, really_certain)
+  fewer_children_are_less_load(rule, really, found)
+  fewer_carers(really, found)
 }
 
 proof fn fewer_children_are_less_load(rule: Rule, few: [Occupant], many: [Occupant]) {

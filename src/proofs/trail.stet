@@ -28,7 +28,11 @@ proof fn rooms_are_the_same(truth: [Entry], entries: [Entry], until: Int) {
   if until > 0 { rooms_are_the_same(truth, entries, until - 1) }
 }
 
-// A range can only turn what's true into a "maybe", and never into one in another room.
+// Whether it's the same as `really`, or else a "maybe" that doesn't have them in the wrong room.
+pub spec fn Whereabouts.allows_for(self, really: Whereabouts) -> Bool {
+  self == really or (self is :perhaps(room) and (really is :in_no_room or really == :inside(room)))
+}
+
 pub proof fn whereabouts_allow_for_a_reading(
   true_steps: [Step],
   truth: [Entry],
@@ -41,11 +45,7 @@ pub proof fn whereabouts_allow_for_a_reading(
     are_steps_of(steps, entries, longest_outing)
   require is_reading(truth, entries), are_apart(entries)
   require every at in 0..entries.size { fits(entries, at, longest_outing) }
-
-  spec found = whereabouts(steps, minute)
-  spec really = whereabouts(true_steps, minute)
-  claim found == really
-    or (found is :perhaps(room) and (really is :in_no_room or really == :inside(room)))
+  claim whereabouts(steps, minute).allows_for(whereabouts(true_steps, minute))
 
   rooms_are_the_same(truth, entries, entries.size)
   whereabouts_follow_the_entries(steps, entries, longest_outing, minute)
