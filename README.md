@@ -78,26 +78,56 @@ the 24-hour clock:
 | `17:00 leave: Malar` | A carer went off duty. |
 | `17:00 gone: Kavin` | They had left by then, but nobody recorded when. It's still flagged. |
 
-One person's entries in the same minute have to be typed in the order that they happened.
+One person's exact entries in the same minute have to be typed in the order that they happened.
 
 Someone with no departure counts as "maybe there" from their last entry until they arrive again or
 the day ends. `seen` and `gone` narrow that range from either end.
+
+### When nobody noted the minute
+Type a range: two times joined by a hyphen, with no spaces and the second one later.
+
+    07:00-07:45 arrive Babies: Devi
+
+It happened in one of those minutes, ends included, separately for each name. Devi is a "maybe" in
+Babies from 07:00 to 07:44, and certainly there from 07:45. It's the same for a room that someone is
+leaving. If a missing record or a long visit follows a range, they stay a "maybe".
+
+A range goes with `arrive`, `feed`, `fed`, `break`, `back`, `pickup` and `leave`. It says that the
+thing did happen, so it isn't flagged. **A pickup that nobody saw is still logged as `gone`,** and
+not as a `pickup` with a range.
+
+A feeding visit is too long if it could have been, from its earliest start to its latest end. The
+report says "may be longer" unless even its shortest reading is too long. Where nobody was spare for
+certain, it says "times uncertain" while someone is within a range in a room that it names.
+
+One person's entries may share an end minute. An exact entry at a range's first minute comes before
+it, and one at its last comes after. These are refused:
+
+- Entries that share an end minute, if a record would have to be missing between them.
+- Any other overlap between a range and another of that person's entries.
+- A range on `move`, `seen`, `gone`, `opens` or `--at`.
+- A range that starts before the crèche opens.
+- A range that brings someone into one room while a missing record or a long visit has them as a
+  "maybe" in another. That entry needs an exact time.
 
 ## What's proved, and what's only tested
 These are proved for every day that the program has read and accepted:
 
 - **No entry is lost.** Every name on every line of the log gets that line's entry, and nobody gets
-  any other. Each person's entries are in order of time, and of line within a minute, and none
-  contradicts those before it.
-- **Opening time.** No entry is earlier than the register's opening time, and nobody is counted in a
+  any other. Each person's entries are in order of time, and of line if their times are the same.
+  None overlaps or contradicts those before it.
+- **Opening time.** No entry starts before the register's opening time, and nobody is counted in a
   room before then.
 - **Where everyone is.** A person is where their latest entry left them. If a departure, or either
   end of a break or a feeding visit, is missing after it, they're a "maybe" in that room from the
   next minute until their next entry or the end of the day. So is a child whose visit is too long.
-- **Long feeding visits.** If a child's `feed` is directly followed by their `fed`, later than the
-  register allows, that's among the other missing records. The child is counted as a "maybe" in the
-  room that they left, from the minute after the `feed` until the `fed`, so the rule on spare carers
-  below allows for them there. No shorter visit, and no break, is flagged for its length.
+  From a range's first minute until just before its last, they're a "maybe" in the room that they're
+  entering or leaving.
+- **Long feeding visits.** If a child's `feed` is directly followed by their `fed`, which could be later
+  than the register allows, that's among the other missing records. The child is counted as a
+  "maybe" in the room that they left, from the minute after the earliest start until the latest end,
+  so the rule on spare carers below allows for them there. No shorter visit, and no break, is
+  flagged for its length.
 - **Nobody is in two rooms** in the same minute, even as a "maybe", or counted twice in one.
 - **Missing pickups.** A child is on that list if, and only if, they have no pickup before they
   arrive again, are found gone or the log ends. The other missing records are just as exact.
@@ -112,22 +142,26 @@ These are proved for every day that the program has read and accepted:
 - **Spare carers.** In every minute of a shortfall's row, a carer who's called spare was certainly
   in another room, which would still meet its ratio without as many carers as it offers, whichever
   of the "maybe" people were there. Every room that certainly had someone to spare is listed.
+- **Ranges.** Take the day with any one minute of each range in its place. That day is definitely
+  short wherever this one is, and each minute in which it's short, or may be, is in one of this
+  day's shortfalls. A carer who's called spare here is spare there. Each pickup or other record that
+  it lacks, and each of its visits that's too long, is flagged here.
 
 The proofs start once a line has been cut into its parts, and stop before anything is put into
 words. They don't show that a run finishes: indexes and sums are checked at run time, and one that
 failed would stop the program with no report. These are only tested:
 
 - Reading the register, including its opening time and longest feeding visit.
-- Finding a log line's number, comment, date, time, verb, room and list of names.
+- Finding a log line's number, comment, date, time or range, verb, room and list of names.
 - Which spellings count as the same name.
 - That a good log is accepted, and what a refusal says.
 - A child's age in months, as when a month lacks their day of birth.
 - All that's printed, including the room tables and `--at`, and the exit code.
 
-For the printing, tests act out random days, leave records out and shuffle the lines. They hold the
-report's missing records, shortfalls, causes, counts, spare carers and room tables, and `--at`, to
-what really happened. The wording of what each person did is tested only by examples. A day with
-1,800 people and 21,000 entries takes about 3 seconds.
+For the printing, tests act out random days, leave records out, widen times into ranges and shuffle
+the lines. They hold the report's missing records, shortfalls, causes, counts, spare carers and room
+tables, and `--at`, to what really happened. The wording of what each person did is tested only by
+examples. A day with 1,800 people and 21,000 entries takes 3 or 4 seconds.
 
 All of this goes by the log. A break or a move that it doesn't mention at all can't be found, and
 an unrecorded return is taken to be to the room that was left. If a baby really came back to
