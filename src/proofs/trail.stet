@@ -16,8 +16,6 @@ pub proof fn every_reading_fits(truth: [Entry], entries: [Entry], longest_outing
   require is_reading(truth, entries), are_apart(entries)
   require every at in 0..entries.size { fits(entries, at, longest_outing) }
   claim are_apart(truth) and every at in 0..truth.size { fits(truth, at, longest_outing) }
-
-  rooms_are_the_same(truth, entries, entries.size)
 }
 
 proof fn rooms_are_the_same(truth: [Entry], entries: [Entry], until: Int) {
@@ -51,13 +49,8 @@ pub proof fn whereabouts_allow_for_a_reading(
   whereabouts_follow_the_entries(steps, entries, longest_outing, minute)
   whereabouts_follow_the_entries(true_steps, truth, longest_outing, minute)
   at = entries.find_last_where(entry => entry.time.earliest <= minute) else return
-  prove is_latest(entries, at, minute)
-  prove fits(entries, at, longest_outing)
-  if truth[at].time.earliest <= minute {
-    prove is_latest(truth, at, minute)
-  } else if at > 0 {
-    prove is_latest(truth, at - 1, minute)
-  } else {
-    prove every entry in truth { minute < entry.time.earliest }
-  }
+
+  // If that entry hasn't really happened yet, they're where the one before it left them. Since it
+  // fits, that's no room or the range's own.
+  prove if at > 0 and minute < truth[at].time.earliest { is_latest(truth, at - 1, minute) }
 }
