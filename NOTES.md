@@ -1,7 +1,8 @@
 # Notes
 
 ## Open questions
-None.
+- Is someone still "within a range" in its last minute, for the words "times uncertain"? It's taken
+  that they aren't, since the entry has taken effect by then. No count or verdict depends on this.
 
 ## Rules that must always hold
 1. No child or carer is counted in two rooms at once.

@@ -114,8 +114,8 @@ it, and one at its last comes after. These are refused:
 These are proved for every day that the program has read and accepted:
 
 - **No entry is lost.** Every name on every line of the log gets that line's entry, and nobody gets
-  any other. Each person's entries are in order of time, and of line if their times are the same.
-  None overlaps or contradicts those before it.
+  any other. Each person's entries are in order of time, and of line if their times are the
+  same. None overlaps or contradicts those before it.
 - **Opening time.** No entry starts before the register's opening time, and nobody is counted in a
   room before then.
 - **Where everyone is.** A person is where their latest entry left them. If a departure, or either

@@ -288,9 +288,9 @@ fn Logbook.add_line(edit self, creche: Register, line: typed.Line) {
 
   event = read_event(creche, line)
   if creche.opens is some(opening) and event.entry.time.earliest < opening {
+    start = clock.format(event.entry.time.earliest)
     fail mistake(
-      "{clock.format(event.entry.time.earliest)} is before the crèche opens at {clock.format(opening)}: "
-        + "is it on the 24-hour clock?"
+      "{start} is before the crèche opens at {clock.format(opening)}: is it on the 24-hour clock?"
     )
   }
 
