@@ -1,8 +1,10 @@
 # Notes
 
 ## Open questions
-- Is someone still "within a range" in its last minute, for the words "times uncertain"? It's taken
-  that they aren't, since the entry has taken effect by then. No count or verdict depends on this.
+- When two rooms are definitely short in the same minute, which gets the spare carers in `--moves`?
+  Taken alone, each would name the same carer, which rule 1 forbids. So the shortfall that's first
+  in the report chooses first, and the next has those who are left. Another order could sometimes
+  cover more minutes, as when the first room takes two carers who could each have covered a room.
 
 ## Rules that must always hold
 1. No child or carer is counted in two rooms at once.
@@ -20,8 +22,13 @@
    minute is in a listed shortfall, and a carer who's called spare really was spare.
 10. A range never puts anyone in two rooms at once, even as a "maybe".
 11. A range never hides a missing pickup, or a feeding visit that was too long.
+12. `--moves` calls a minute covered only if the room would have met its ratio with the carers named,
+    whatever happened in the log's gaps and ranges.
+13. Rules 1 and 3 hold for all of a minute's moves together: no carer is named for two rooms, and no
+    room lends more in all than it offers.
+14. The rest of the report and the exit code are the same with `--moves` as without it.
 
-The gaps in rules 2 to 5 are those that the log shows, and each is in one room.
+The gaps in rules 2 to 5 and 12 are those that the log shows, and each is in one room.
 
 ## Other rules
 - A child on a feeding visit doesn't count, so their carer may be called spare meanwhile. The mother
@@ -62,8 +69,13 @@ The gaps in rules 2 to 5 are those that the log shows, and each is in one room.
   guessed. An entry at the opening minute is fine, and `--at` takes any exact time.
 - A shortfall that changes between possible and definite is listed as two, and the second says what
   changed it.
-- Spare carers are listed for each shortfall separately. If another room was short at the same
+- The spare column lists carers for each shortfall separately. If another room was short at the same
   time, or may have been, the row says so.
+- In `--moves`, a shortfall with too few spare carers takes none, so they're free for a later one. A
+  possible shortfall holds nobody back.
+- Each minute's moves are chosen afresh, so the carer who's named may change while the last one is
+  still spare. Walking between rooms takes no time.
+- The minutes in the last line of `--moves` are counted for each room, so a day can have over 1,440.
 - A child moves to the next ratio on the day that they reach its age. If that month has no such day,
   it's the 1st of the next. A child who attends and fits no ratio is refused.
 - A comment ends at anything that an editor may show as a line break, such as a lone CR or U+2028.
