@@ -112,6 +112,9 @@ pub fn Staffing.verdict(self) -> Verdict {
 // How many carers the room could do without, even if every doubt goes against it.
 pub fn Staffing.spare(self) -> Int { max(@carers.least - @needed.most, 0) }
 
+// How many more carers the room needs, if every doubt goes against it.
+pub fn Staffing.lack(self) -> Int { max(@needed.most - @carers.least, 0) }
+
 pub fn Staffing.may_have_spare(self) -> Bool { @carers.most > @needed.least }
 
 proof fn truth_is_in_range(rule: Rule, occupants: [Occupant], stayed: Set<Size>) {
