@@ -1,4 +1,4 @@
-// carers REGISTER LOG [--at TIME]
+// carers REGISTER LOG [--at TIME | --moves]
 //
 // Only this module reaches the outside world. The others take text and return text.
 import cli
@@ -17,7 +17,8 @@ data Options {
   register_file: cli.File,  // the crèche's rooms, ratios, carers and children
   log_file: cli.File,       // one day's arrivals, pickups, feeding visits, moves and breaks
   at: TimeText?,            // name everyone in each room at this time, in place of the day's report
-}
+  moves: Bool,              // add which spare carers could have covered the definite shortfalls
+} where not (moves and at is not none), "--moves can't be used with --at"
 
 type TimeText = Text where clock.parse(it) is not none, "must be a time such as 07:30 or 14:05"
 
@@ -63,7 +64,7 @@ fn main() -> u8 {
   found = findings.of(today)
   text = match options.at {
     some(time) => report.one_minute(today, found, clock.parse(time) else panic("a TimeText parses"))
-    none => report.whole_day(today, found)
+    none => report.whole_day(today, found, shows_moves: options.moves)
   }
 
   io.with_stdout(add => add(text)) catch e {

@@ -753,6 +753,233 @@ test "nobody is spare for certain while their arrival's time is uncertain" with 
   expect_day(both_settings, log, CommandResult { exit_code: 1, stdout })
 }
 
+const three_rooms = """
+  rooms: Babies, Toddlers, Preschool
+  ratio under 12 months: 3 per carer
+  ratio under 3 years: 5 per carer
+  ratio under 6 years: 10 per carer
+  carers: Selvi, Malar, Rani, Devi, Kumari
+  child born 2026-06-14: Kavin, Kayal, Nila, Amal
+  child born 2025-03-09: Ravi
+  child born 2022-08-30: Vijay
+  longest feeding visit: 45 minutes
+  """
+
+// With --moves, the report has to gain just this section, and keep its exit code.
+fn expect_moves(creche: Str, log: Str, lines: [Str], exit_code: u8 = 1) {
+  with_tool(() => {
+    write_file("register.txt", creche)
+    write_file("log.txt", log)
+    plain = run_command("register.txt log.txt")
+    expect plain.exit_code == exit_code and not plain.stdout.contains("MOVES")
+    (top, some(rooms)) = plain.stdout.cut_text("\nROOM BY ROOM\n") else panic("a report has rooms")
+    section = lines.map(line => "  {line}\n").join("")
+    stdout = "{top}\nMOVES THAT WOULD HAVE HELPED\n{section}\nROOM BY ROOM\n{rooms}"
+    expect run_command("register.txt log.txt --moves") == CommandResult { ..plain, stdout }
+  })
+}
+
+test "--moves goes through an ordinary day's shortfalls" with scenarios {
+  creche = """
+    rooms: Babies, Toddlers, Preschool
+    ratio under 12 months: 3 per carer
+    ratio under 3 years: 5 per carer
+    ratio under 6 years: 10 per carer
+    carers: Malar, Devi, Rani, Kumari, Selvi
+    child born 2026-06-14: Kavin, Kayal
+    child born 2026-04-02: Nila, Amal, Isuru
+    child born 2025-03-09: Ravi, Sita, Meena, Arun, Priya, Kasun, Dilan
+    child born 2022-08-30: Tharushi, Vijay, Anjali, Suresh, Nimal, Geetha, Ruwan, Latha
+    """
+  log = """
+    date: 2027-01-07
+    06:45 arrive Babies: Malar, Devi
+    06:45 arrive Toddlers: Rani, Kumari
+    07:00 arrive Preschool: Selvi
+    07:05 arrive Babies: Kavin, Kayal, Nila
+    07:10 arrive Toddlers: Ravi, Sita, Meena, Arun, Priya
+    07:15 arrive Preschool: Tharushi, Vijay, Anjali, Suresh, Nimal, Geetha, Ruwan, Latha
+    07:20 arrive Babies: Amal, Isuru
+    07:25 arrive Toddlers: Kasun, Dilan
+    09:45 feed: Kavin, Kayal, Nila
+    10:00 break: Devi
+    10:15 fed: Kavin, Kayal, Nila
+    10:20 back: Devi
+    10:30 break: Kumari
+    10:45 back: Kumari
+    12:30 pickup: Meena, Arun, Vijay, Anjali, Amal
+    12:45 break: Selvi
+    12:50 move Preschool: Kumari
+    13:15 back: Selvi
+    13:15 move Toddlers: Kumari
+    14:30 feed: Kavin, Kayal
+    15:00 fed: Kavin, Kayal
+    16:40 pickup: Kavin, Kayal, Nila, Isuru
+    16:45 pickup: Ravi, Sita, Priya, Kasun, Dilan
+    16:50 pickup: Tharushi, Suresh, Nimal, Geetha, Ruwan, Latha
+    17:00 leave: Malar, Devi, Rani, Kumari, Selvi
+    """
+  lines = """
+    Babies, 10:15-10:20: too few spare carers
+    Toddlers, 10:30-10:45: too few spare carers
+    Preschool, 12:45-12:50: Rani from Toddlers
+    Minutes covered by these moves: 5 of 25
+    """
+  expect_moves(creche, log, lines.lines())
+}
+
+test "--moves takes from two rooms when one offers too few" with scenarios {
+  log = """
+    date: 2027-01-07
+    07:00 arrive Toddlers: Malar, Rani, Ravi
+    07:00 arrive Preschool: Devi, Kumari, Vijay
+    07:30 arrive Babies: Kavin, Kayal, Nila, Amal
+    07:40 arrive Babies: Selvi
+    07:50 move Babies: Rani
+    16:00 pickup: Kavin, Kayal, Nila, Amal, Ravi, Vijay
+    16:00 leave: Selvi, Malar, Rani, Devi, Kumari
+    """
+  lines = """
+    Babies, 07:30-07:40: Malar from Toddlers, Devi from Preschool
+    Babies, 07:40-07:50: Malar from Toddlers
+    Minutes covered by these moves: 20 of 20
+    """
+  expect_moves(three_rooms, log, lines.lines())
+}
+
+test "--moves names nobody unless there are enough, and joins minutes with the same words"
+    with scenarios {
+  log = """
+    date: 2027-01-07
+    07:00 arrive Toddlers: Malar, Rani, Ravi
+    07:30 arrive Babies: Kavin, Kayal, Nila, Amal
+    07:40 feed: Amal
+    07:45 feed: Nila
+    07:55 arrive Babies: Devi, Kumari
+    08:10 fed: Amal, Nila
+    16:00 pickup: Kavin, Kayal, Nila, Amal, Ravi
+    16:00 leave: Malar, Rani, Devi, Kumari
+    """
+  lines = """
+    Babies, 07:30-07:40: too few spare carers
+    Babies, 07:40-07:55: Malar from Toddlers
+    Minutes covered by these moves: 15 of 25
+    """
+  expect_moves(three_rooms, log, lines.lines())
+}
+
+test "--moves starts a line when the carer or their room changes" with scenarios {
+  log = """
+    date: 2027-01-07
+    07:00 arrive Babies: Devi, Kumari, Kavin, Kayal, Nila, Amal
+    07:00 arrive Toddlers: Malar, Rani, Ravi
+    07:00 arrive Preschool: Selvi
+    10:00 break: Devi
+    10:05 move Toddlers: Selvi
+    10:10 break: Selvi
+    10:20 break: Rani
+    10:25 back: Selvi
+    10:30 back: Devi, Rani
+    16:00 pickup: Kavin, Kayal, Nila, Amal, Ravi
+    16:00 leave: Selvi, Malar, Rani, Devi, Kumari
+    """
+  lines = """
+    Babies, 10:00-10:05: Selvi from Preschool
+    Babies, 10:05-10:10: Selvi from Toddlers
+    Babies, 10:10-10:20: Malar from Toddlers
+    Babies, 10:20-10:25: too few spare carers
+    Babies, 10:25-10:30: Selvi from Toddlers
+    Minutes covered by these moves: 25 of 30
+    """
+  expect_moves(three_rooms, log, lines.lines())
+}
+
+test "--moves allows for the most that a room may have needed" with scenarios {
+  log = """
+    date: 2027-01-07
+    07:00 arrive Toddlers: Malar, Rani, Ravi
+    07:00-07:40 arrive Preschool: Selvi
+    07:20 arrive Babies: Kavin, Kayal, Nila
+    07:30-07:50 arrive Babies: Amal
+    08:00-08:10 arrive Babies: Devi, Kumari
+    16:00 pickup: Kavin, Kayal, Nila, Amal, Ravi
+    16:00 leave: Selvi, Malar, Rani, Devi, Kumari
+    """
+  lines = """
+    Babies, 07:20-07:30: Malar from Toddlers
+    Babies, 07:30-07:40: too few spare carers
+    Babies, 07:40-08:00: Selvi from Preschool, Malar from Toddlers
+    Minutes covered by these moves: 30 of 40
+    """
+  expect_moves(three_rooms, log, lines.lines())
+}
+
+test "--moves takes nobody from a room that may have needed them" with scenarios {
+  log = """
+    date: 2027-01-07
+    07:00 arrive Babies: Devi, Kavin
+    07:00 arrive Toddlers: Rani, Ravi
+    14:00 break: Devi
+    14:10 gone: Ravi
+    14:15 back: Devi
+    16:00 pickup: Kavin
+    16:00 leave: Rani, Devi
+    """
+  lines = """
+    Babies, 14:00-14:10: too few spare carers
+    Babies, 14:10-14:15: Rani from Toddlers
+    Minutes covered by these moves: 5 of 15
+    """
+  expect_moves(three_rooms, log, lines.lines())
+}
+
+test "--moves leaves out possible shortfalls" with scenarios {
+  log = """
+    date: 2027-01-07
+    07:00 arrive Toddlers: Rani
+    07:00-07:30 arrive Babies: Devi
+    07:15 arrive Babies: Kavin
+    16:00 pickup: Kavin
+    16:00 leave: Rani, Devi
+    """
+  lines = """
+    No definite shortfalls.
+    """
+  expect_moves(three_rooms, log, lines.lines())
+}
+
+test "--moves on a day with nothing wrong still exits with 0" with scenarios {
+  expect_moves(sample.register_text, good_log, ["No definite shortfalls."], exit_code: 0)
+}
+
+test "--moves counts a shared carer's minutes once, and each room's shortfall in full"
+    with scenarios {
+  log = """
+    date: 2027-01-07
+    00:00 arrive Preschool: Selvi
+    00:00 arrive Babies: Kavin
+    00:00 arrive Toddlers: Ravi
+    20:00 pickup: Kavin, Ravi
+    20:00 leave: Selvi
+    """
+  lines = """
+    Babies, 00:00-20:00: Selvi from Preschool
+    Toddlers, 00:00-20:00: too few spare carers
+    Minutes covered by these moves: 1,200 of 2,400
+    """
+  expect_moves(three_rooms, log, lines.lines())
+}
+
+test "--moves with --at is refused, and the message names both" with scenarios {
+  with_tool(() => {
+    for options in ["--moves --at 07:20", "--at 07:20 --moves"] {
+      result = run_command("creche good {options}")
+      expect result.exit_code == 2 and result.stdout.is_empty()
+      expect result.stderr.contains("--moves can't be used with --at")
+    }
+  })
+}
+
 const example_register: [u8] = embed "../example/register.txt"
 const example_day: [u8] = embed "../example/day.txt"
 const example_report: [u8] = embed "../example/report.txt"

@@ -6,12 +6,13 @@ import ./cover
 import ./day { Day }
 import ./findings { Findings }
 import ./missing { Missing }
+import ./moves { Advice }
 import ./ratios { Range, Staffing }
 import ./shortfalls { Shortfall }
 import ./spans { Span }
 import ./trail { Room }
 
-pub fn whole_day(today: Day, found: Findings) -> Text {
+pub fn whole_day(today: Day, found: Findings, shows_moves: Bool = false) -> Text {
   proved require every shortfall in found.shortfalls { shortfall.is_of(today) }
 
   var text = "Carers and children on {today.date}\n"
@@ -21,6 +22,10 @@ pub fn whole_day(today: Day, found: Findings) -> Text {
   if not found.shortfalls.is_empty() { text.add("\nSHORTFALLS\n") }
   surveys = cover.surveys(today)
   for shortfall in found.shortfalls { text.add(shortfall_section(today, surveys, shortfall)) }
+  if shows_moves {
+    text.add(moves_section(today, moves.advise(today, surveys, found.shortfalls)))
+  }
+
   text.add("\nROOM BY ROOM\n")
   for room in 0..today.rooms.size { text.add(room_section(today, room)) }
   text
@@ -144,6 +149,27 @@ table cause_lead(follows: ratios.Verdict) -> Str {
   :met      => "Began when"
   :possible => "Became definite when"
   :definite => "No longer definite when"
+}
+
+fn moves_section(today: Day, all_advice: [Advice]) -> Text {
+  var text = "\nMOVES THAT WOULD HAVE HELPED\n"
+  if all_advice.is_empty() { return text + "  No definite shortfalls.\n" }
+  for advice in all_advice {
+    text.add(
+      "  {today.rooms[advice.room]}, {span_text(advice.span)}: {moves_text(today, advice)}\n"
+    )
+  }
+
+  covered = all_advice.sum(advice => if advice.is_covered() { advice.span.size() } else { 0 })
+  total = all_advice.sum(advice => advice.span.size())
+  text + "  Minutes covered by these moves: {covered.with_commas()} of {total.with_commas()}\n"
+}
+
+fn moves_text(today: Day, advice: Advice) -> Text {
+  if not advice.is_covered() { return "too few spare carers" }
+  advice.moves
+    .map(move => "{today.people[move.carer].name} from {today.rooms[move.from]}")
+    .join(", ")
 }
 
 fn span_text(span: Span) -> Text { "{clock.format(span.from)}-{clock.format(span.until)}" }
