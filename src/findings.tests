@@ -407,3 +407,130 @@ test "a room's table has each change, with its counts and whom it's about" (
     expect next == lines.size
   }
 }
+
+// The words for each room that's definitely short in this minute, in the report's order. Each goes
+// down the register for carers who haven't been sent anywhere, and whose room can still lend one.
+fn moves_in(acted: Acted, order: [(Text, Int, Int)], minute: Int, is_strict: Bool) -> List<Text> {
+  views = room_names.map(room => view_of(acted, room, minute, is_strict))
+  var sent = List<(Actor, Int)>(), words = List<Text>()
+  for (room, from, until) in order {
+    if not (from <= minute < until) {
+      words.push("")
+      continue
+    }
+
+    short = view_of(acted, room, minute, is_strict)
+    lack = short.needed(short.possible) - carers_in(short.certain)
+    var chosen = List<(Actor, Int)>()
+    for actor in Actor.all.filter(each => each.is_carer() and not sent.any(one => one.0 == each)) {
+      at = views.find_where(view => view.certain.has(actor)) else continue
+      offered = carers_in(views[at].certain) - views[at].needed(views[at].possible)
+      if chosen.size < lack and (sent + chosen).count(one => one.1 == at) < offered {
+        chosen.push((actor, at))
+      }
+    }
+
+    if chosen.size < lack {
+      words.push("too few spare carers")
+    } else {
+      words.push(chosen.map(((actor, at)) => "{actor.label} from {room_names[at]}").join(", "))
+      sent.extend(chosen)
+    }
+  }
+
+  words
+}
+
+// The room, start and end of each definite shortfall that a report lists.
+fn definite_in(text: Str) -> List<(Text, Int, Int)> {
+  text.lines().filter(line => line.ends_with("): definite shortfall")).map(line => {
+    (room, some(span)) = line.cut_text(", ") else panic("a heading has a span")
+    ("{room}", minute_of(span), minute_of(span[6..]))
+  })
+}
+
+fn moves_section(acted: Acted, order: [(Text, Int, Int)], is_strict: Bool) -> Text {
+  var text = "\nMOVES THAT WOULD HAVE HELPED\n", covered = 0, total = 0
+  if order.is_empty() { return text + "  No definite shortfalls.\n" }
+  for at, (room, from, until) in order {
+    words = List.filled_by(until - from, i => moves_in(acted, order, from + i, is_strict)[at])
+    var start = from
+    for same in words.chunks_by(each => each) {
+      text.add("  {room}, {time_text(start)}-{time_text(start + same.size)}: {same[0]}\n")
+      start += same.size
+    }
+
+    covered += words.count(each => each.contains(" from "))
+    total += words.size
+  }
+
+  text + "  Minutes covered by these moves: {covered} of {total}\n"
+}
+
+test "--moves adds just its section, and names the first spare carers who are left" (
+  seed: Int,
+  is_careless: Bool,
+  is_strict: Bool,
+  limit: Limit?,
+  is_rushed: Bool,
+) {
+  acted = act_out(seed, is_careless, limit, is_rushed)
+  today = rebuilt(acted, is_strict)
+  found = of(today)
+  plain = report.whole_day(today, found)
+  section = moves_section(acted, definite_in(plain), is_strict)
+  expect report.whole_day(today, found, shows_moves: true)
+    == plain.replace("\nROOM BY ROOM\n", "{section}\nROOM BY ROOM\n")
+}
+
+// Each carer whom the report moves in this minute, with the rooms that they leave and enter.
+fn printed_moves(text: Str, minute: Int) -> List<(Actor, Text, Text)> {
+  section = (text.cut_text("HELPED\n").1 else panic("a title")).cut_text("\n\n").0
+  var moved = List<(Actor, Text, Text)>()
+  for line in section.lines().filter(each => each.contains(" from ")) {
+    (to, some(rest)) = line.trim().cut_text(", ") else panic("a line has a span")
+    if not (minute_of(rest) <= minute < minute_of(rest[6..])) { continue }
+    for move in rest[13..].split_text(", ") {
+      (name, some(from)) = move.cut_text(" from ") else panic("a move has a room")
+      actor = Actor.all.first_where(each => each.label == name) else panic("an actor")
+      moved.push((actor, "{from}", "{to}"))
+    }
+  }
+
+  moved
+}
+
+test "had the carers really made all the printed moves, no room in them would have been short" (
+  seed: Int,
+  is_careless: Bool,
+  is_strict: Bool,
+  limit: Limit?,
+  is_rushed: Bool,
+) {
+  acted = act_out(seed, is_careless, limit, is_rushed)
+  today = rebuilt(acted, is_strict)
+  text = report.whole_day(today, of(today), shows_moves: true)
+  for minute in 0..=last_minute {
+    moved = printed_moves(text, minute)
+    expect Set.of(moved.map(move => move.0)).size == moved.size
+    for (actor, from, to) in moved {
+      expect actor.is_carer() and acted.actors_in(from, minute).has(actor)
+      for room in [from, to] {
+        stayed = acted.actors_in(room, minute).filter(each => not moved.any(move => move.0 == each))
+        came = moved.filter(move => move.2 == room).map(move => move.0)
+        expect not is_short(stayed + came, 0, is_strict)
+      }
+    }
+  }
+}
+
+test "the acted-out days have two short rooms that want the same carer" {
+  expect List.filled_by(20, seed => act_out(seed, false)).any(acted => {
+    today = rebuilt(acted, false)
+    order = definite_in(report.whole_day(today, of(today)))
+    List.filled_by(last_minute, minute => minute).any(minute => {
+      moves_in(acted, order, minute, false)
+        != order.flat_map(alone => moves_in(acted, [alone], minute, false))
+    })
+  })
+}

@@ -37,3 +37,22 @@ for log in day rushed-day; do
   [ "$code" = 1 ]
   grep -qx '150 missing pickups, 0 other missing records' out
 done
+
+# Fifteen rooms can each spare 13 carers all day, and fifteen each lack 13, until a child moves
+# into one of those at noon. From then on there are too few for the last.
+awk 'BEGIN {
+  print "date: 2027-01-07"
+  for (n = 0; n < 1800; n++) {
+    room = n % 15 + (n < 825 ? 0 : 15)
+    printf "00:00 arrive R%d: P%d\n23:00 %s: P%d\n", room, n, n < 300 ? "leave" : "pickup", n
+  }
+  print "12:00 move R15: P300"
+}' > lopsided-day
+
+start=$(date +%s)
+code=0
+"$PROGRAM" register lopsided-day --moves > out || code=$?
+echo "the large lopsided-day took $(( $(date +%s) - start )) s with --moves"
+[ "$code" = 1 ]
+grep -qx '  R29, 12:00-23:00: too few spare carers' out
+grep -qx '  Minutes covered by these moves: 20,040 of 20,700' out
