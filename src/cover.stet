@@ -45,13 +45,17 @@ pub spec fn is_safe(today: Day, minute: Minute, offer: Offer) -> Bool {
     }
 }
 
-// Every offer is safe, and every room that has someone to spare makes one.
+// Every offer is safe, and every room that has someone to spare makes just one.
 pub spec fn are_the_offers(today: Day, minute: Minute, offers: [Offer]) -> Bool {
-  (every offer in offers { is_safe(today, minute, offer) }) and every room in 0..today.rooms.size {
-    if today.staffing(room, minute).spare() > 0 {
-      any offer in offers { offer.room == room }
+  (every offer in offers { is_safe(today, minute, offer) })
+    and (every i in 0..offers.size {
+      every j in 0..i { offers[j].room < offers[i].room }
+    })
+    and every room in 0..today.rooms.size {
+      if today.staffing(room, minute).spare() > 0 {
+        any offer in offers { offer.room == room }
+      }
     }
-  }
 }
 
 // Whether someone may or may not have entered the room yet, or left it, for all that a range says.
@@ -124,7 +128,11 @@ fn survey(today: Day, ranges: [Step], minute: Minute) -> Survey {
 
   var found = Survey { offers: [], doubtful: [], uncertain: [], short: [] }
   for room in 0..today.rooms.size {
-    invariant every offer in found.offers { is_safe(today, minute, offer) }
+    invariant every offer in found.offers { offer.room < room and is_safe(today, minute, offer) }
+    invariant every i in 0..found.offers.size {
+      every j in 0..i { found.offers[j].room < found.offers[i].room }
+    }
+
     invariant every done in 0..room {
       if today.staffing(done, minute).spare() > 0 {
         any offer in found.offers { offer.room == done }

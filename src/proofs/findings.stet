@@ -79,7 +79,7 @@ pub proof fn no_range_hides_a_gap(truth: Day, today: Day, person: Size, at: Size
   }
 }
 
-proof fn counts_allow_for_any_reading(
+pub proof fn counts_allow_for_any_reading(
   truth: Day,
   today: Day,
   room: trail.Room,
@@ -96,7 +96,7 @@ proof fn counts_allow_for_any_reading(
   )
 }
 
-proof fn occupants_allow_for_any_reading(
+pub proof fn occupants_allow_for_any_reading(
   truth: Day,
   today: Day,
   room: trail.Room,

@@ -1,5 +1,5 @@
-// Proves that a room's verdict only changes when someone comes or goes, and that more doubt about
-// who is there only widens its counts.
+// Proves that a room's verdict only changes when someone comes or goes, that more doubt about who
+// is there only widens its counts, and that carers who are enough at worst are enough in any case.
 part of ratios
 
 pub spec fn are_in_order(occupants: [Occupant]) -> Bool {
@@ -108,4 +108,20 @@ proof fn fewer_carers(few: [Occupant], many: [Occupant]) {
   } else {
     fewer_carers(few, many[..many.size - 1])
   }
+}
+
+// Whoever stayed, a room has enough if the carers that it gains make up for the worst case.
+pub proof fn enough_at_worst_is_enough(
+  rule: Rule,
+  occupants: [Occupant],
+  stayed: Set<Size>,
+  gained: Int,
+) {
+  spec present = really_present(occupants, stayed)
+  spec found = staffing(rule, occupants)
+  claim if found.carers.least + gained >= found.needed.most {
+    are_enough(rule, carers_among(present) + gained, present)
+  }
+
+  ranges_hold_whoever_stayed(rule, occupants, stayed)
 }
