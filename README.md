@@ -7,9 +7,10 @@ spare. Where a departure wasn't recorded, it flags that and keeps a range.
     stet build -o tmp/carers
     tmp/carers example/register.txt example/day.txt
     tmp/carers example/register.txt example/day.txt --at 16:45
+    tmp/carers example/register.txt example/day.txt --moves
 
 The first run prints [example/report.txt](example/report.txt), of which this is a part. The second
-names everyone in each room at one time.
+names everyone in each room at one time. The third adds who should have moved.
 
     MISSING PICKUPS
       Sita (Toddlers): no pickup recorded between 14:00 (line 14) and 17:00 (line 17).
@@ -27,6 +28,26 @@ on them. A count such as `2-3` is a range.
 
 The exit code is 0 if the day has no shortfall or missing record, 1 if it has, 2 if the input was
 refused, and 3 if the report couldn't be written.
+
+## Who should have moved
+`--moves` helps to tell whether the crèche needs another carer, or only needs to move those it has.
+It adds one section just before ROOM BY ROOM, and leaves the rest and the exit code as they are. It
+can't be used with `--at`.
+
+    MOVES THAT WOULD HAVE HELPED
+      Babies, 07:40-08:05: Devi from Toddlers
+      Toddlers, 11:00-11:15: too few spare carers
+      Minutes covered by these moves: 25 of 40
+
+It goes through the definite shortfalls, and leaves out the possible ones. In each minute, a room
+lacks the most carers that it may have needed, less those who were certainly there. That many spare
+carers are named, the first in the register, with no more from a room than it offers. If there
+aren't enough, nobody is named. The last line gives the minutes for which carers are named, out of
+the total length of the definite shortfalls.
+
+**Rooms that are short at the same time share the spare carers,** since nobody can go to two. The
+shortfall that's first in the report chooses first. So a later one may have "too few spare carers"
+although its spare column names someone.
 
 ## What to type
 Both files are plain UTF-8 text, so names may be in Tamil or Sinhala. Capitals don't matter, commas
@@ -146,6 +167,10 @@ These are proved for every day that the program has read and accepted:
   short wherever this one is, and each minute in which it's short, or may be, is in one of this
   day's shortfalls. A carer who's called spare here is spare there. Each pickup or other record that
   it lacks, and each of its visits that's too long, is flagged here.
+- **Moves.** Make all the moves that are named for one minute. Each room that gains or lends a carer
+  then meets its ratio, whichever minute of each range was the true one and whichever of the "maybe"
+  people were there. Each carer who's named was certainly in the room that they're taken from, and
+  is named just once in that minute.
 
 The proofs start once a line has been cut into its parts, and stop before anything is put into
 words. They don't show that a run finishes: indexes and sums are checked at run time, and one that
@@ -156,12 +181,14 @@ failed would stop the program with no report. These are only tested:
 - Which spellings count as the same name.
 - That a good log is accepted, and what a refusal says.
 - A child's age in months, as when a month lacks their day of birth.
+- That `--moves` goes through every minute of just the definite shortfalls, covers it when enough
+  carers are left, and names the first in the register and no more than the room lacks.
 - All that's printed, including the room tables and `--at`, and the exit code.
 
 For the printing, tests act out random days, leave records out, widen times into ranges and shuffle
 the lines. They hold the report's missing records, shortfalls, causes, counts, spare carers and room
-tables, and `--at`, to what really happened. The wording of what each person did is tested only by
-examples. A day with 1,800 people and 21,000 entries takes 3 or 4 seconds.
+tables, and `--at` and `--moves`, to what really happened. The wording of what each person did is
+tested only by examples. A day with 1,800 people and 21,000 entries takes 3 or 4 seconds.
 
 All of this goes by the log. A break or a move that it doesn't mention at all can't be found, and
 an unrecorded return is taken to be to the room that was left. If a baby really came back to
