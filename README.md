@@ -132,7 +132,15 @@ it, and one at its last comes after. These are refused:
   "maybe" in another. That entry needs an exact time.
 
 ## What's proved, and what's only tested
-These are proved for every day that the program has read and accepted:
+The proofs go by the log, so they can't allow for what it doesn't show:
+
+- A break or a move that it doesn't mention at all can't be found.
+- Two records that are left out can hide each other, as a pickup and the next arrival do. So do the
+  end of one feeding visit and the start of the next, unless the visit that's left is too long.
+- An unrecorded return is taken to be to the room that was left. If a baby really came back to
+  Toddlers, a carer there may wrongly be called spare, and named in `--moves`.
+
+Within those limits, these are proved for every day that the program has read and accepted:
 
 - **No entry is lost.** Every name on every line of the log gets that line's entry, and nobody gets
   any other. Each person's entries are in order of time, and of line if their times are the
@@ -144,33 +152,32 @@ These are proved for every day that the program has read and accepted:
   next minute until their next entry or the end of the day. So is a child whose visit is too long.
   From a range's first minute until just before its last, they're a "maybe" in the room that they're
   entering or leaving.
-- **Long feeding visits.** If a child's `feed` is directly followed by their `fed`, which could be later
-  than the register allows, that's among the other missing records. The child is counted as a
-  "maybe" in the room that they left, from the minute after the earliest start until the latest end,
-  so the rule on spare carers below allows for them there. No shorter visit, and no break, is
-  flagged for its length.
+- **Long feeding visits.** A visit that could be longer than the register allows is flagged as a
+  missing record. The child is a "maybe" in the room that they left, from the minute after its
+  earliest start until its latest end. No shorter visit, and no break, is flagged for its length.
 - **Nobody is in two rooms** in the same minute, even as a "maybe", or counted twice in one.
 - **Missing pickups.** A child is on that list if, and only if, they have no pickup before they
-  arrive again, are found gone or the log ends. The other missing records are just as exact.
+  arrive again, are found gone or the log ends.
+- **Other missing records.** A carer's missing departure is flagged by the same rule. A break or a
+  feeding visit with only one end in the log is flagged too. If a return and the departure after it
+  are both missing, just the departure is flagged. No record is called missing when it's there.
 - **A child's ratio** is that of the youngest age that they're under on the day.
 - **Shortfalls.** Whichever of the "maybe" people were really there, the counts were within their
   ranges, a room was short in every minute of a definite shortfall, and it met its ratio in every
   minute that's in no shortfall. A shortfall is called possible only if it could have gone either
   way.
-- **What began one.** Every shortfall has a cause. Its causes are just the people who, in its first
-  minute, came, went or changed between certain and "maybe" in a way that pushes the room toward
-  its new verdict.
+- **What began one.** Every shortfall has a cause. Its causes are just the people who came, went or
+  changed between certain and "maybe" in its first minute, in a way that could help to begin it.
 - **Spare carers.** In every minute of a shortfall's row, a carer who's called spare was certainly
   in another room, which would still meet its ratio without as many carers as it offers, whichever
   of the "maybe" people were there. Every room that certainly had someone to spare is listed.
-- **Ranges.** Take the day with any one minute of each range in its place. That day is definitely
-  short wherever this one is, and each minute in which it's short, or may be, is in one of this
-  day's shortfalls. A carer who's called spare here is spare there. Each pickup or other record that
-  it lacks, and each of its visits that's too long, is flagged here.
-- **Moves.** Make all the moves that are named for one minute. Each room that gains or lends a carer
-  then meets its ratio, whichever minute of each range was the true one and whichever of the "maybe"
-  people were there. Each carer who's named was certainly in the room that they're taken from, and
-  is named just once in that minute.
+- **Ranges.** Whichever minute of each range was the true one, a definite shortfall really was one,
+  every short minute is in a listed shortfall, and a carer who's called spare really was spare. No
+  range hides a missing record, or a feeding visit that was too long.
+- **Moves.** If all of a minute's moves are made, each room that gains or lends a carer meets its
+  ratio, whichever minute of each range was the true one and whichever of the "maybe" people were
+  there. Each carer who's named was certainly in the room that they're taken from, and isn't named
+  for two rooms in that minute.
 
 The proofs start once a line has been cut into its parts, and stop before anything is put into
 words. They don't show that a run finishes: indexes and sums are checked at run time, and one that
@@ -178,21 +185,18 @@ failed would stop the program with no report. These are only tested:
 
 - Reading the register, including its opening time and longest feeding visit.
 - Finding a log line's number, comment, date, time or range, verb, room and list of names.
+- What each verb stands for, such as that `gone` isn't a pickup, and whom it may be used for.
 - Which spellings count as the same name.
 - That a good log is accepted, and what a refusal says.
 - A child's age in months, as when a month lacks their day of birth.
 - That `--moves` goes through every minute of just the definite shortfalls, covers it when enough
   carers are left, and names the first in the register and no more than the room lacks.
-- All that's printed, including the room tables and `--at`, and the exit code.
+- All that's printed, including the room tables, `--at` and the totals of `--moves`, and the exit
+  code.
 
 For the printing, tests act out random days, leave records out, widen times into ranges and shuffle
 the lines. They hold the report's missing records, shortfalls, causes, counts, spare carers and room
 tables, and `--at` and `--moves`, to what really happened. The wording of what each person did is
-tested only by examples. A day with 1,800 people and 21,000 entries takes 3 or 4 seconds.
+tested only by examples. A day with 1,800 people and 21,000 entries takes a few seconds.
 
-All of this goes by the log. A break or a move that it doesn't mention at all can't be found, and
-an unrecorded return is taken to be to the room that was left. If a baby really came back to
-Toddlers, a carer there may wrongly be called spare. Two records that are left out can also hide
-each other, as a pickup and the next arrival do. So do the end of one feeding visit and the start of
-the next, if the visit that's left is within the register's limit. [NOTES.md](NOTES.md) has the rest
-of the crèche's rules.
+[NOTES.md](NOTES.md) has the rest of the crèche's rules.
