@@ -980,6 +980,55 @@ test "--moves with --at is refused, and the message names both" with scenarios {
   })
 }
 
+const slipless_register = """
+  rooms: Babies, Toddlers
+  ratio under 12 months: 3 per carer
+  ratio under 3 years: 5 per carer
+  ratio under 6 years: 8 per carer
+  carers: Malar, Devi, Rani
+  child born 2026-06-14: Kavin, Kayal
+  child born 2026-04-02: Nila, Amal
+  child born 2025-03-09: Ravi, Sita
+  child born 2022-08-30: Tharushi
+  """
+
+// Malar is alone with them all day, which is a definite shortfall.
+const four_babies = """
+  date: 2027-01-07
+  07:00 arrive Babies: Malar, Kavin, Kayal, Nila, Amal
+  16:00 pickup: Kavin, Kayal, Nila, Amal
+  16:00 leave: Malar
+  """
+
+fn run_on(creche: Str, log: Str, options: Str = "") -> CommandResult {
+  write_file("register.txt", creche)
+  write_file("log.txt", log)
+  run_command("register.txt log.txt {options}")
+}
+
+const stray_hash = "a name or an entry can't have a # in it. "
+  + "To start a comment, put # first on its line, or leave a space on each side of it"
+
+test "a # in a name is refused in either file, and doesn't hide the names after it" with scenarios {
+  twins = slipless_register.replace("Kavin, Kayal", "Twin #1, Twin #2")
+  twins_log = """
+    date: 2027-01-07
+    07:00 arrive Babies: Malar, Twin #1, Twin #2, Nila, Amal
+    16:00 pickup: Twin #1, Nila, Amal
+    16:00 leave: Malar
+    """
+  log = """
+    date: 2027-01-07
+    07:00 arrive Babies: Malar, Kavin, Kayal, Nila#2, Amal
+    16:00 pickup: Kavin, Kayal, Nila
+    16:00 leave: Malar
+    """
+  with_tool(() => {
+    expect run_on(twins, twins_log) == refusal("register.txt:6: {stray_hash}\n")
+    expect run_on(slipless_register, log) == refusal("log.txt:2: {stray_hash}\n")
+  })
+}
+
 const example_register: [u8] = embed "../example/register.txt"
 const example_day: [u8] = embed "../example/day.txt"
 const example_report: [u8] = embed "../example/report.txt"
