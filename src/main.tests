@@ -1029,6 +1029,44 @@ test "a # in a name is refused in either file, and doesn't hide the names after 
   })
 }
 
+// What may be typed beside a #, and how it looks.
+table Padding | typed: Str  | shown: Str {
+  nothing     | ""          | ""
+  space       | " "         | " "
+  tab         | "\t"        | " "
+  no_break    | "\u{a0}"    | " "
+  zero_width  | "\u{200b}"  | ""
+  joiner      | "\u{200d}"  | ""
+  both        | " \u{200b}" | " "
+  second_hash | "#"         | "#"
+}
+
+test "a # anywhere in either file is a comment if it's first or alone, and is otherwise refused" (
+  is_register: Bool,
+  line_choice: u8,
+  column_choice: u8,
+  left: Padding,
+  right: Padding,
+) with scenarios {
+  good = (if is_register { slipless_register } else { four_babies }).lines()
+  at = Int(line_choice) % good.size
+  column = each(0, Int(column_choice) % good[at].size, good[at].size)
+  (start, end) = (good[at][..column], good[at][column..])
+  typed = "{start}{left.typed}#{right.typed}{end}"
+  shown = "{start}{left.shown}#{right.shown}{end}"
+  is_comment = shown.trim().starts_with("#") or " {shown} ".contains(" # ")
+  with_tool(() => {
+    results = [typed[..], typed.cut('#').0].map(line => {
+      text = (good[..at] + [line] + good[at + 1..]).join("\n")
+      if is_register { run_on(text, four_babies) } else { run_on(slipless_register, text) }
+    })
+
+    file = if is_register { "register.txt" } else { "log.txt" }
+    expect results[0]
+      == if is_comment { results[1] } else { refusal("{file}:{at + 1}: {stray_hash}\n") }
+  })
+}
+
 const example_register: [u8] = embed "../example/register.txt"
 const example_day: [u8] = embed "../example/day.txt"
 const example_report: [u8] = embed "../example/report.txt"
