@@ -80,6 +80,7 @@ The gaps in rules 2 to 5 and 12 are those that the log shows, and each is in one
   it's the 1st of the next. A child who attends and fits no ratio is refused.
 - A comment ends at anything that an editor may show as a line break, such as a lone CR or U+2028.
   Line numbers count LF, CR LF and a lone CR, and none of the others.
+- Invisible characters beside a `#` don't change whether it starts a comment.
 - No two people in the register may share a name, and no two rooms. Invisible characters, such as a
   zero-width space or a Sinhala joiner, don't make a name different, in either file.
 - With `--at`, the exit code is still for the whole day.

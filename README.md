@@ -50,8 +50,9 @@ shortfall that's first in the report chooses first. So a later one may have "too
 although its spare column names someone.
 
 ## What to type
-Both files are plain UTF-8 text, so names may be in Tamil or Sinhala. Capitals don't matter, commas
-separate names, and `#` starts a comment.
+Both files are plain UTF-8 text, so names may be in Tamil or Sinhala. Capitals don't matter, and
+commas separate names. A `#` starts a comment if it's first on its line, spaces aside, or stands
+alone as a word. Any other `#` that isn't already in a comment is refused, as in `Twin #1`.
 
 The **register** is typed once and kept up to date. A child's ratio goes by their age on the day.
 

@@ -277,6 +277,7 @@ fn Logbook.add_line(edit self, creche: Register, line: typed.Line) {
     }
   }
 
+  typed.refuse_stray_hash(line.text)
   if is_date(line) {
     if @date is not none {
       fail mistake("a log covers one day, and this one already has a date")

@@ -44,6 +44,7 @@ pub fn parse(text: Str) -> Register {
 }
 
 fn Register.add_line(edit self, text: Str) {
+  typed.refuse_stray_hash(text)
   (head, value) = typed.split(text)
   lower_head = head.lower_ascii()
   match lower_head.words().list()[..] {

@@ -12,12 +12,12 @@ pub data Problem { line: Size?, message: Text }
 // Everything that's wrong with a file, so that it can all be mended at once.
 pub data Problems { all: List<Problem> }
 
-// `text` has no comment, and single spaces between its words.
+// `text` has no comment, and single spaces between its words. A # that starts no comment is kept.
 pub data Line { number: Size, text: Text }
 
 pub fn mistake(message: Str) -> Mistake { Mistake { message } }
 
-// Returns the lines that aren't blank. A comment runs from # to the end of its line.
+// Returns the lines that aren't blank.
 pub fn lines(text: Str) -> List<Line> {
   claim every i in 0..result.size {
     every j in 0..i { result[j].number <= result[i].number }
@@ -44,11 +44,29 @@ pub fn lines(text: Str) -> List<Line> {
 
 // Invisible characters are dropped, except for the joiners that shape Sinhala and Tamil letters.
 fn content(line: Str) -> Text {
-  shown = words_without(line.cut('#').0, char => {
+  shown = words_without(without_comment(line), char => {
     unicode.is_default_ignorable(char) and char is not '\u{200c}' | '\u{200d}'
   })
 
   printf.replace_control_chars(shown)
+}
+
+// A comment runs to the end of its line, from a # that's first on the line or alone as a word.
+fn without_comment(line: Str) -> Str {
+  (start, some(_)) = line.cut('#') else return line
+  shown = words_without(line, unicode.is_default_ignorable)
+  is_comment = shown.starts_with("#") or shown.words().first_where(word => word.has('#')) == "#"
+  if is_comment { start } else { line }
+}
+
+// Any other # may have been meant as a comment or as part of a name, so it's taken as neither.
+pub fn refuse_stray_hash(text: Str) {
+  if text.has('#') {
+    fail mistake(
+      "a name or an entry can't have a # in it. "
+        + "To start a comment, put # first on its line, or leave a space on each side of it"
+    )
+  }
 }
 
 // Two names have the same key if they differ only in capitals, spacing or what can't be seen.
@@ -118,6 +136,9 @@ pub fn refuse_any(problems: [Problem]) {
 
 expect lines("\u{feff}a \t b # c\r\n\n # d\re").map(line => (line.number, line.text))
   == [(1, "a b"), (4, "e")]
+
+expect lines("\u{feff} #a #1\nb # twins #1 and #2\nc #\nd #1 # e").map(line => line.text)
+  == ["b", "c", "d #1 # e"]
 
 test "a comment ends at any line break that an editor may show" {
   line_break = each("\r", "\u{b}", "\u{c}", "\u{85}", "\u{2028}", "\u{2029}")
