@@ -1067,6 +1067,16 @@ test "a # anywhere in either file is a comment if it's first or alone, and is ot
   })
 }
 
+test "12 years typed for 12 months is refused, as stricter than the ratios for younger children"
+    with scenarios {
+  with_tool(() => {
+    expect run_on(slipless_register.replace("12 months", "12 years"), four_babies) == refusal(
+      "register.txt:2: this ratio is stricter than the one for younger children on line 3: "
+        + "is an age or a ratio wrong?\n"
+    )
+  })
+}
+
 const example_register: [u8] = embed "../example/register.txt"
 const example_day: [u8] = embed "../example/day.txt"
 const example_report: [u8] = embed "../example/report.txt"
