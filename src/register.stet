@@ -184,3 +184,16 @@ pub fn Register.role_on(self, member: Member, date: time.Date) -> ratios.Role {
     else fail mistake("no ratio covers {member.name}, who is {months.with_noun("month")} old")
   :child(@rule.whole / band.per_carer)
 }
+
+// The harm of a wrong age: a child is judged by a looser ratio than some line gives for an age that
+// they're under.
+pub proof fn no_child_gets_a_looser_ratio(text: Str, member: Member, date: time.Date) {
+  claim if parse(text) returns creche
+      and creche.role_on(member, date) returns role
+      and role is :child(parts)
+      and member.born is some(born) {
+    every band in creche.bands {
+      if born.months_until(date) < band.under_months { parts * band.per_carer >= creche.rule.whole }
+    }
+  }
+}

@@ -1,3 +1,5 @@
+import random
+
 const text = """
   Rooms: Babies, Big  Room   # Case and spacing don't matter.
   ratio under 3 years: 6 per carer
@@ -97,6 +99,27 @@ test "every bad line is reported" {
       "13: expected rooms, carers, child born DATE, ratio under AGE, mixed ages, opens or longest feeding visit",
       "14: a colon is missing",
     ]
+}
+
+test "just the ratios that are stricter than one for a younger age are refused, in any order" (
+  seed: Int,
+  drawn: List<u8>,
+) {
+  // These are in order of age.
+  ages = ["6 months", "1 year", "18 months", "2 years", "30 months", "12 years"]
+  ratios = drawn.first_items(ages.size).map(byte => 1 + Int(byte) % 4)
+  var order = List.filled_by(ratios.size, at => at), rng = random.new(seed)
+  rng.shuffle(edit order)
+
+  var lines = "", expected = List<Text>()
+  for at, age in order {
+    lines.add("ratio under {ages[age]}: {ratios[age]} per carer\n")
+    if ratios[..age].any(younger => younger > ratios[age]) {
+      expected.push("{at + 1}: this ratio is stricter")
+    }
+  }
+
+  expect problems_in(lines).map(problem => "{problem.cut_text(" than ").0}") == expected
 }
 
 test "the rule for mixed ages is shares, unless one line says otherwise" {
