@@ -62,6 +62,9 @@ The **register** is typed once and kept up to date. A child's ratio goes by thei
     carers: Malar, Devi
     child born 2026-06-14: Kavin, Kayal
 
+A ratio that allows fewer children per carer than one for a younger age is refused, whatever the
+order of the lines. That catches `12 years` typed for `12 months`. Equal ratios are fine.
+
 In a room of mixed ages, each child takes their share of a carer, so one baby (1/3) and three
 toddlers (3/5) need one. Add `mixed ages: strictest` to apply the strictest ratio in the room to all
 its children instead.

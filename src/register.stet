@@ -6,7 +6,7 @@ import ./trail { Room }
 import ./typed { Problem, mistake }
 
 // The ratio of the children who are under an age, and too old for any younger band.
-data Band { under_months: Int, per_carer: Parts }
+data Band { under_months: Int, per_carer: Parts, line: Size }
 
 // A carer has no date of birth.
 pub data Member { name: Text, born: time.Date? }
@@ -25,6 +25,9 @@ pub type Register {
   // Every child's share of a carer is exact.
   claim every band in @bands { @rule.whole % band.per_carer == 0 }
 
+  // No age has two ratios.
+  claim @bands.all_distinct(band => band.under_months)
+
   // A name leads to the one member who has it.
   claim every at, member in @members { @member_by_key.get(typed.name_key(member.name)) == at }
   claim every key, at in @member_by_key {
@@ -32,20 +35,43 @@ pub type Register {
   }
 
 pub fn parse(text: Str) -> Register {
+  claim if succeeds {
+    every older in result.bands {
+      every younger in result.bands {
+        if younger.under_months < older.under_months { younger.per_carer <= older.per_carer }
+      }
+    }
+  }
+
   var register = Register {}, problems = List<Problem>()
   for line in typed.lines(text) {
-    register.add_line(line.text) catch e {
+    register.add_line(line) catch e {
       problems.push(Problem { line: line.number, message: e.message })
     }
   }
 
-  typed.refuse_any(problems)
+  typed.refuse_any(problems + stricter_for_older(register.bands))
   register
 }
 
-fn Register.add_line(edit self, text: Str) {
-  typed.refuse_stray_hash(text)
-  (head, value) = typed.split(text)
+// Such a ratio is likely a slip in its age, which leaves the babies with an older child's ratio.
+fn stricter_for_older(bands: [Band]) -> List<Problem> {
+  bands.filter_map(older => {
+    younger = try bands.first_where(band => {
+      band.under_months < older.under_months and band.per_carer > older.per_carer
+    })
+
+    Problem {
+      line: older.line,
+      message: "this ratio is stricter than the one for younger children on line {younger.line}: "
+        + "is an age or a ratio wrong?",
+    }
+  })
+}
+
+fn Register.add_line(edit self, line: typed.Line) {
+  typed.refuse_stray_hash(line.text)
+  (head, value) = typed.split(line.text)
   lower_head = head.lower_ascii()
   match lower_head.words().list()[..] {
     ["room"] | ["rooms"] => for name in typed.names(value) { @add_room(name) }
@@ -53,7 +79,8 @@ fn Register.add_line(edit self, text: Str) {
     ["child", "born", date] => for name in typed.names(value) {
       @add_member(name, typed.date(date))
     }
-    ["ratio", "under", age, unit] => @add_band(parse_months(age, unit), parse_ratio(value))
+    ["ratio", "under", age, unit] =>
+      @add_band(parse_months(age, unit), parse_ratio(value), line.number)
     ["mixed", "ages"] => @set_mixed_ages(value)
     ["longest", "feeding", "visit"] => @set_longest_visit(value)
     ["opens"] => @set_opening_time(value)
@@ -124,7 +151,7 @@ fn Register.add_member(edit self, name: Str, born: time.Date?) {
   @members.push(Member { name, born })
 }
 
-fn Register.add_band(edit self, under_months: Int, per_carer: Parts) {
+fn Register.add_band(edit self, under_months: Int, per_carer: Parts, line: Size) {
   if @bands.any(band => band.under_months == under_months) {
     fail mistake("there's already a ratio for that age")
   }
@@ -132,7 +159,7 @@ fn Register.add_band(edit self, under_months: Int, per_carer: Parts) {
   // A carer's parts have to divide evenly among the children of every band.
   multiple = i128(@rule.whole / @rule.whole.gcd(per_carer)) * per_carer
   @rule.whole = Parts.of(multiple) else fail mistake("the ratios are too large to add up exactly")
-  @bands.push(Band { under_months, per_carer })
+  @bands.push(Band { under_months, per_carer, line })
 }
 
 pub fn Register.find_room(self, name: Str) -> Room {

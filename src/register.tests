@@ -122,6 +122,17 @@ test "just the ratios that are stricter than one for a younger age are refused, 
   expect problems_in(lines).map(problem => "{problem.cut_text(" than ").0}") == expected
 }
 
+test "a stricter ratio is reported in its place among the other bad lines" {
+  expect problems_in(
+    "Rani\nratio under 3 years: 3 per carer\nDevi\nratio under 1 year: 4 per carer"
+  )
+    == [
+      "1: a colon is missing",
+      "2: this ratio is stricter than the one for younger children on line 4: is an age or a ratio wrong?",
+      "3: a colon is missing",
+    ]
+}
+
 test "the rule for mixed ages is shares, unless one line says otherwise" {
   expect parse(text).rule.mixed_ages == :shares
   expect parse("Mixed ages: Strictest").rule.mixed_ages == :strictest
