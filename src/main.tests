@@ -1077,6 +1077,28 @@ test "12 years typed for 12 months is refused, as stricter than the ratios for y
   })
 }
 
+test "a name that reads as two people, or two that read as one, is refused" with scenarios {
+  with_tool(() => {
+    expect run_on(
+      slipless_register.replace("Malar", "Perera, M."),
+      four_babies.replace("Malar", "Perera, M."),
+    )
+      == refusal(
+        "register.txt:5: \"M.\" is only initials: commas separate names, "
+          + "so write a name without one, as in M. Perera\n"
+      )
+
+    expect run_on(
+      slipless_register.replace("Kavin, Kayal", "Kavin and Kayal"),
+      four_babies.replace("Kavin, Kayal", "Kavin and Kayal"),
+    )
+      == refusal(
+        "register.txt:6: \"Kavin and Kayal\" would count as one person: commas separate names, "
+          + "so leave out \"and\" or \"&\"\n"
+      )
+  })
+}
+
 const example_register: [u8] = embed "../example/register.txt"
 const example_day: [u8] = embed "../example/day.txt"
 const example_report: [u8] = embed "../example/report.txt"
