@@ -185,3 +185,43 @@ test "a zero-width space doesn't make a second Malar" {
 test "a Sinhala name is found with or without its joiner" {
   expect parse(text).find_member(parse(text).members[2].name.replace("\u{200d}", "")) == 2
 }
+
+// The words that a name is drawn from.
+table Word       | typed: Str    | is_initials: Bool | is_joining: Bool {
+  letter         | "M"           | true              | false
+  small          | "a."          | true              | false
+  two            | "M.K."        | true              | false
+  unstopped      | "z.A"         | true              | false
+  stop           | "."           | true              | false
+  hidden_letter  | "K\u{200d}"   | true              | false
+  joining        | "and"         | false             | true
+  capitals       | "AND"         | false             | true
+  ampersand      | "&"           | false             | true
+  hidden_joining | "An\u{200c}d" | false             | true
+  name           | "Perera"      | false             | false
+  close          | "M.Perera"    | false             | false
+  pair           | "MK"          | false             | false
+  numbered       | "K1"          | false             | false
+  digit          | "2"           | false             | false
+  ending         | "Anand"       | false             | false
+  starting       | "Andrew"      | false             | false
+  unspaced       | "A&B"         | false             | false
+  accented       | "É."          | false             | false
+  tamil          | "க."          | false             | false
+}
+
+test "a person's name is refused just if it's only initials or joins two, and a room's never is" (
+  first: Word,
+  others: List<Word>,
+) {
+  words = [first] + others.first_items(each(0..4))
+  name = words.map(word => word.typed).join(each(" ", " \u{a0}"))
+  expect problems_in("rooms: Babies, {name}").is_empty()
+
+  problems = problems_in("{each("carers", "child born 2026-01-31")}: Malar, {name}, Devi")
+  if words.all(word => word.is_initials) or words.any(word => word.is_joining) {
+    expect problems.size == 1 and problems[0].contains("commas separate names")
+  } else {
+    expect problems.is_empty()
+  }
+}
