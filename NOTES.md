@@ -82,5 +82,7 @@ The gaps in rules 2 to 5 and 12 are those that the log shows, and each is in one
   Line numbers count LF, CR LF and a lone CR, and none of the others.
 - Invisible characters beside a `#` don't change whether it starts a comment.
 - No two people in the register may share a name, and no two rooms. Invisible characters, such as a
-  zero-width space or a Sinhala joiner, don't make a name different, in either file.
+  zero-width space or a Sinhala joiner, don't make a name different, in either file. Nor do they
+  save one from being refused as only initials, or for its `and`.
+- A person's name that's just full stops or invisible characters is refused as only initials.
 - With `--at`, the exit code is still for the whole day.

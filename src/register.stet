@@ -142,6 +142,7 @@ fn Register.add_room(edit self, name: Str) {
 }
 
 fn Register.add_member(edit self, name: Str, born: time.Date?) {
+  check_is_one_person(name)
   key = typed.name_key(name)
   if @member_by_key.has(key) {
     fail mistake("there's already someone called {name}, so add an initial to tell them apart")
@@ -149,6 +150,23 @@ fn Register.add_member(edit self, name: Str, born: time.Date?) {
 
   @member_by_key[key] = @members.size
   @members.push(Member { name, born })
+}
+
+// Goes by the name's key, so that capitals and invisible characters don't matter.
+fn check_is_one_person(name: Str) {
+  key = typed.name_key(name)
+  if key.replace(".", " ").words().all(word => word.size == 1 and word[0].is_letter()) {
+    fail mistake(
+      "\"{name}\" is only initials: commas separate names, "
+        + "so write a name without one, as in M. Perera"
+    )
+  }
+
+  if key.words().any(word => word is "and" | "&") {
+    fail mistake(
+      "\"{name}\" would count as one person: commas separate names, so leave out \"and\" or \"&\""
+    )
+  }
 }
 
 fn Register.add_band(edit self, under_months: Int, per_carer: Parts, line: Size) {
