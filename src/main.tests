@@ -1099,6 +1099,23 @@ test "a name that reads as two people, or two that read as one, is refused" with
   })
 }
 
+test "a rule that's typed at the end of the carers' line is refused, and not taken as a name"
+    with scenarios {
+  creche = slipless_register.replace("Rani", "Rani, mixed ages: strictest")
+  log = """
+    date: 2027-01-07
+    07:00 arrive Babies: Malar, Kavin, Ravi, Sita, Tharushi
+    16:00 pickup: Kavin, Ravi, Sita, Tharushi
+    16:00 leave: Malar
+    """
+  with_tool(() => {
+    expect run_on(creche, log) == refusal(
+      "register.txt:5: a name can't have a colon in it: "
+        + "does \"mixed ages: strictest\" need a line of its own?\n"
+    )
+  })
+}
+
 const example_register: [u8] = embed "../example/register.txt"
 const example_day: [u8] = embed "../example/day.txt"
 const example_report: [u8] = embed "../example/report.txt"
