@@ -28,6 +28,10 @@ pub type Register {
   // No age has two ratios.
   claim @bands.all_distinct(band => band.under_months)
 
+  // Every line has a colon, so none has been taken for a name.
+  claim every room in @rooms { not room.has(':') }
+  claim every member in @members { not member.name.has(':') }
+
   // A name leads to the one member who has it.
   claim every at, member in @members { @member_by_key.get(typed.name_key(member.name)) == at }
   claim every key, at in @member_by_key {

@@ -225,3 +225,22 @@ test "a person's name is refused just if it's only initials or joins two, and a 
     expect problems.is_empty()
   }
 }
+
+const line_of_each_kind: List<Text> = [
+  "rooms: Babies",
+  "carers: Malar",
+  "child born 2026-01-31: Kavin",
+  "ratio under 1 year: 3 per carer",
+  "mixed ages: strictest",
+  "longest feeding visit: 45 minutes",
+  "opens: 06:00",
+]
+
+test "any line that's run on to the end of any other is refused" {
+  (first, second) = (each(line_of_each_kind), each(line_of_each_kind))
+  problems = problems_in(first + each(", ", " ", "; ", "") + second)
+  expect problems.size == 1
+  if first.cut(':').0 is "rooms" | "carers" | "child born 2026-01-31" {
+    expect problems[0].contains("colon")
+  }
+}
