@@ -65,7 +65,8 @@ The **register** is typed once and kept up to date. A child's ratio goes by thei
 `Perera, M.` would count as two people, and `Kavin and Kayal` as one. So a person's name is refused
 if it has `and` or `&` as a word, or is only initials: nothing but single letters from A to Z, full
 stops and spaces. `M. Perera`, `Anand` and `K1` are fine, and so are rooms called `A` or
-`Nap and Play`.
+`Nap and Play`. A colon is refused in the name of a person or a room, since it may be a line that
+was run on, as in `carers: Malar, Devi, mixed ages: strictest`.
 
 A ratio that allows fewer children per carer than one for a younger age is refused, whatever the
 order of the lines. That catches `12 years` typed for `12 months`. Equal ratios are fine.

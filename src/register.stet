@@ -139,6 +139,7 @@ fn Register.set_opening_time(edit self, text: Str) {
 }
 
 fn Register.add_room(edit self, name: Str) {
+  check_has_no_colon(name)
   key = typed.name_key(name)
   if @room_by_key.has(key) { fail mistake("there's already a room called {name}") }
   @room_by_key[key] = @rooms.size
@@ -146,6 +147,7 @@ fn Register.add_room(edit self, name: Str) {
 }
 
 fn Register.add_member(edit self, name: Str, born: time.Date?) {
+  check_has_no_colon(name)
   check_is_one_person(name)
   key = typed.name_key(name)
   if @member_by_key.has(key) {
@@ -154,6 +156,12 @@ fn Register.add_member(edit self, name: Str, born: time.Date?) {
 
   @member_by_key[key] = @members.size
   @members.push(Member { name, born })
+}
+
+fn check_has_no_colon(name: Str) {
+  if name.has(':') {
+    fail mistake("a name can't have a colon in it: does \"{name}\" need a line of its own?")
+  }
 }
 
 // Goes by the name's key, so that capitals and invisible characters don't matter.
