@@ -93,6 +93,15 @@ Each entry that's earlier is refused by its line. Without this line, `1.00 arriv
 counts a carer all morning, and a shortfall in those hours can go unnoticed. Even with it, `6.30`
 for 18:30 passes, since the crèche is open by 06:30. There's no closing time.
 
+No rule can catch every slip. These still pass, and each can make a short day look clean:
+
+- `Twin # 1, Twin # 2`. The first `#` stands alone, so the rest of the line is a comment.
+- `Perera, Malar`, or an initial in Tamil or Sinhala, as in `பெரேரா, ம.`. Each counts as two people.
+- `Kavin Kayal`, `Kavin&Kayal`, or two names joined by any other word. Each counts as one.
+- A wrong age or ratio that leaves the ratios in order, such as `4 per carer` for `3 per carer`, or
+  `12 years` for `12 months` when there's no other ratio.
+- A rule that's run on without its colon, as in `carers: Malar, mixed ages strictest`.
+
 The **log** covers one day. It has a line such as `date: 2027-01-07`, and entries in any order, on
 the 24-hour clock:
 

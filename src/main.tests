@@ -1116,6 +1116,58 @@ test "a rule that's typed at the end of the carers' line is refused, and not tak
   })
 }
 
+test "comments, equal ratios, and names that only look like slips are fine" with scenarios {
+  creche = """
+      #Division #2
+    rooms: Babies, A, Nap and Play
+    ratio under 12 months: 3 per carer
+    ratio under 3 years: 5 per carer
+    ratio under 6 years: 5 per carer
+    carers: M. Perera, Devi, Rani
+    child born 2026-06-14: Kavin, Kayal   # twins #1 and #2: line room 4
+    child born 2026-04-02: Nila, Anand
+    child born 2025-03-09: Ravi, Sita
+    child born 2022-08-30: Tharushi
+    """
+  log = """
+    date: 2027-01-07 #
+    07:00 arrive Babies: M. Perera, Kavin, Kayal, Nila, Anand
+    16:00 pickup: Kavin, Kayal, Nila, Anand
+    16:00 leave: M. Perera
+    #17:00 leave: Devi
+    """
+  with_tool(() => {
+    expect run_on(creche, log) == CommandResult {
+      exit_code: 1,
+      stdout: """
+        Carers and children on 2027-01-07
+        1 definite shortfall, 0 possible shortfalls
+        0 missing pickups, 0 other missing records
+
+        SHORTFALLS
+
+        Babies, 07:00-16:00 (540 minutes): definite shortfall
+          Began when: Kavin, Kayal, Nila, Anand arrived (line 2)
+          when         children  carers  needed  spare in another room
+          07:00-16:00  4         1       2       nobody
+
+        ROOM BY ROOM
+
+        Babies
+          from   children  carers  needed  short?  what changed
+          07:00  4         1       2       YES     M. Perera, Kavin, Kayal, Nila, Anand arrived (line 2)
+          16:00  0         0       0               M. Perera went off duty (line 4)
+                                                   Kavin, Kayal, Nila, Anand picked up (line 3)
+
+        A: nobody was recorded here.
+
+        Nap and Play: nobody was recorded here.
+
+        """,
+    }
+  })
+}
+
 const example_register: [u8] = embed "../example/register.txt"
 const example_day: [u8] = embed "../example/day.txt"
 const example_report: [u8] = embed "../example/report.txt"
