@@ -907,9 +907,10 @@ test "--moves allows for the most that a room may have needed" with scenarios {
     """
   lines = """
     Babies, 07:20-07:30: Malar from Toddlers
-    Babies, 07:30-07:40: too few spare carers
+    Babies, 07:30-07:40: can't tell (records missing or times uncertain)
     Babies, 07:40-08:00: Selvi from Preschool, Malar from Toddlers
     Minutes covered by these moves: 30 of 40
+    Minutes that the log can't settle: 10
     """
   expect_moves(three_rooms, log, lines.lines())
 }
@@ -926,9 +927,10 @@ test "--moves takes nobody from a room that may have needed them" with scenarios
     16:00 leave: Rani, Devi
     """
   lines = """
-    Babies, 14:00-14:10: too few spare carers
+    Babies, 14:00-14:10: can't tell (records missing or times uncertain)
     Babies, 14:10-14:15: Rani from Toddlers
     Minutes covered by these moves: 5 of 15
+    Minutes that the log can't settle: 10
     """
   expect_moves(three_rooms, log, lines.lines())
 }
@@ -1166,6 +1168,45 @@ test "comments, equal ratios, and names that only look like slips are fine" with
         """,
     }
   })
+}
+
+test "--moves doesn't blame a missing record on too few carers" with scenarios {
+  lines = """
+    Babies, 07:00-07:01: Devi from Toddlers
+    Babies, 07:01-16:00: can't tell (records missing or times uncertain)
+    Minutes covered by these moves: 1 of 540
+    Minutes that the log can't settle: 539
+    """
+  expect_moves(slipless_register, "{four_babies}\n07:00 arrive Toddlers: Devi", lines.lines())
+}
+
+test "--moves says too few only where even the best case has too few" with scenarios {
+  log = """
+    date: 2027-01-07
+    07:00 arrive Babies: Malar, Kavin, Kayal, Nila, Amal
+    07:00 arrive Toddlers: Rani, Ravi
+    07:30-08:00 arrive Toddlers: Devi
+    07:40 break: Malar
+    07:50 back: Malar
+    09:00 leave: Devi
+    10:00 seen Toddlers: Ravi
+    11:00 gone: Ravi
+    12:00 pickup: Kavin, Kayal, Nila, Amal
+    12:00 leave: Malar, Rani
+    """
+  lines = """
+    Babies, 07:00-07:30: too few spare carers
+    Babies, 07:30-07:40: can't tell (records missing or times uncertain)
+    Babies, 07:40-07:50: too few spare carers
+    Babies, 07:50-08:00: can't tell (records missing or times uncertain)
+    Babies, 08:00-09:00: Devi from Toddlers
+    Babies, 09:00-10:01: too few spare carers
+    Babies, 10:01-11:00: can't tell (records missing or times uncertain)
+    Babies, 11:00-12:00: Rani from Toddlers
+    Minutes covered by these moves: 120 of 300
+    Minutes that the log can't settle: 79
+    """
+  expect_moves(slipless_register, log, lines.lines())
 }
 
 const example_register: [u8] = embed "../example/register.txt"
