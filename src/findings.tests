@@ -408,6 +408,13 @@ test "a room's table has each change, with its counts and whom it's about" (
   }
 }
 
+const too_few = "too few spare carers"
+const cant_tell = "can't tell (records missing or times uncertain)"
+
+// With every carer who may be there, and no child who may not be. It's negative if the room is
+// short.
+fn View.surplus_at_best(self) -> Int { carers_in(@possible) - @needed(@certain) }
+
 // The words for each room that's definitely short in this minute, in the report's order. Each goes
 // down the register for carers who haven't been sent anywhere, and whose room can still lend one.
 fn moves_in(acted: Acted, order: [(Text, Int, Int)], minute: Int, is_strict: Bool) -> List<Text> {
@@ -431,7 +438,9 @@ fn moves_in(acted: Acted, order: [(Text, Int, Int)], minute: Int, is_strict: Boo
     }
 
     if chosen.size < lack {
-      words.push("too few spare carers")
+      others = room_names.filter(name => name != room)
+      left = others.sum(other => max(view_of(acted, other, minute, is_strict).surplus_at_best(), 0))
+      words.push(if left - sent.size + short.surplus_at_best() >= 0 { cant_tell } else { too_few })
     } else {
       words.push(chosen.map(((actor, at)) => "{actor.label} from {room_names[at]}").join(", "))
       sent.extend(chosen)
@@ -450,7 +459,7 @@ fn definite_in(text: Str) -> List<(Text, Int, Int)> {
 }
 
 fn moves_section(acted: Acted, order: [(Text, Int, Int)], is_strict: Bool) -> Text {
-  var text = "\nMOVES THAT WOULD HAVE HELPED\n", covered = 0, total = 0
+  var text = "\nMOVES THAT WOULD HAVE HELPED\n", covered = 0, unsettled = 0, total = 0
   if order.is_empty() { return text + "  No definite shortfalls.\n" }
   for at, (room, from, until) in order {
     words = List.filled_by(until - from, i => moves_in(acted, order, from + i, is_strict)[at])
@@ -461,10 +470,13 @@ fn moves_section(acted: Acted, order: [(Text, Int, Int)], is_strict: Bool) -> Te
     }
 
     covered += words.count(each => each.contains(" from "))
+    unsettled += words.count(each => each == cant_tell)
     total += words.size
   }
 
-  text + "  Minutes covered by these moves: {covered} of {total}\n"
+  text.add("  Minutes covered by these moves: {covered} of {total}\n")
+  if unsettled == 0 { return text }
+  text + "  Minutes that the log can't settle: {unsettled.with_commas()}\n"
 }
 
 test "--moves adds just its section, and names the first spare carers who are left" (
@@ -483,14 +495,23 @@ test "--moves adds just its section, and names the first spare carers who are le
     == plain.replace("\nROOM BY ROOM\n", "{section}\nROOM BY ROOM\n")
 }
 
+// The room and the words of each line of --moves that's about this minute.
+fn printed_advice(text: Str, minute: Int) -> List<(Text, Text)> {
+  section = (text.cut_text("HELPED\n").1 else panic("a title")).cut_text("\n\n").0
+  var advice = List<(Text, Text)>()
+  for line in section.lines() {
+    (room, some(rest)) = line.trim().cut_text(", ") else continue
+    if minute_of(rest) <= minute < minute_of(rest[6..]) { advice.push(("{room}", "{rest[13..]}")) }
+  }
+
+  advice
+}
+
 // Each carer whom the report moves in this minute, with the rooms that they leave and enter.
 fn printed_moves(text: Str, minute: Int) -> List<(Actor, Text, Text)> {
-  section = (text.cut_text("HELPED\n").1 else panic("a title")).cut_text("\n\n").0
   var moved = List<(Actor, Text, Text)>()
-  for line in section.lines().filter(each => each.contains(" from ")) {
-    (to, some(rest)) = line.trim().cut_text(", ") else panic("a line has a span")
-    if not (minute_of(rest) <= minute < minute_of(rest[6..])) { continue }
-    for move in rest[13..].split_text(", ") {
+  for (to, words) in printed_advice(text, minute).filter(each => each.1.contains(" from ")) {
+    for move in words.split_text(", ") {
       (name, some(from)) = move.cut_text(" from ") else panic("a move has a room")
       actor = Actor.all.first_where(each => each.label == name) else panic("an actor")
       moved.push((actor, "{from}", "{to}"))
@@ -520,6 +541,35 @@ test "had the carers really made all the printed moves, no room in them would ha
         came = moved.filter(move => move.2 == room).map(move => move.0)
         expect not is_short(stayed + came, 0, is_strict)
       }
+    }
+  }
+}
+
+// Takes carers away for as long as there are still enough.
+fn really_spare(present: [Actor], is_strict: Bool) -> Int {
+  var taken = 0
+  while not is_short(present, taken + 1, is_strict) { taken += 1 }
+  taken
+}
+
+test "where --moves says too few, all the carers who really were left wouldn't have been enough" (
+  seed: Int,
+  is_careless: Bool,
+  is_strict: Bool,
+  limit: Limit?,
+  is_rushed: Bool,
+) {
+  acted = act_out(seed, is_careless, limit, is_rushed)
+  today = rebuilt(acted, is_strict)
+  text = report.whole_day(today, of(today), shows_moves: true)
+  for minute in 0..=last_minute {
+    var left = room_names.sum(room => really_spare(acted.actors_in(room, minute), is_strict))
+    for (room, words) in printed_advice(text, minute) {
+      if words == too_few {
+        expect is_short(acted.actors_in(room, minute), -left, is_strict)
+      }
+
+      left -= words.count(" from ")
     }
   }
 }
