@@ -1,10 +1,7 @@
 # Notes
 
 ## Open questions
-- When two rooms are definitely short in the same minute, which gets the spare carers in `--moves`?
-  Taken alone, each would name the same carer, which rule 1 forbids. So the shortfall that's first
-  in the report chooses first, and the next has those who are left. Another order could sometimes
-  cover more minutes, as when the first room takes two carers who could each have covered a room.
+None.
 
 ## Rules that must always hold
 1. No child or carer is counted in two rooms at once.
@@ -27,8 +24,12 @@
 13. Rules 1 and 3 hold for all of a minute's moves together: no carer is named for two rooms, and no
     room lends more in all than it offers.
 14. The rest of the report and the exit code are the same with `--moves` as without it.
+15. A file with a stray `#`, a ratio that's stricter for older children, or a name that README.md
+    rules out never gives a report.
+16. `--moves` says "too few spare carers" only if too few were left, whatever happened in the log's
+    gaps and ranges. Those who are named for earlier shortfalls in that minute aren't left.
 
-The gaps in rules 2 to 5 and 12 are those that the log shows, and each is in one room.
+The gaps in rules 2 to 5, 12 and 16 are those that the log shows, and each is in one room.
 
 ## Other rules
 - A child on a feeding visit doesn't count, so their carer may be called spare meanwhile. The mother
@@ -75,7 +76,7 @@ The gaps in rules 2 to 5 and 12 are those that the log shows, and each is in one
   possible shortfall holds nobody back.
 - Each minute's moves are chosen afresh, so the carer who's named may change while the last one is
   still spare. Walking between rooms takes no time.
-- The minutes in the last line of `--moves` are counted for each room, so a day can have over 1,440.
+- The minutes in the totals of `--moves` are counted for each room, so a day can have over 1,440.
 - A child moves to the next ratio on the day that they reach its age. If that month has no such day,
   it's the 1st of the next. A child who attends and fits no ratio is refused.
 - A comment ends at anything that an editor may show as a line break, such as a lone CR or U+2028.

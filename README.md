@@ -42,12 +42,24 @@ can't be used with `--at`.
 It goes through the definite shortfalls, and leaves out the possible ones. In each minute, a room
 lacks the most carers that it may have needed, less those who were certainly there. That many spare
 carers are named, the first in the register, with no more from a room than it offers. If there
-aren't enough, nobody is named. The last line gives the minutes for which carers are named, out of
-the total length of the definite shortfalls.
+aren't enough, nobody is named. The total gives the minutes for which carers are named, out of the
+whole length of the definite shortfalls.
+
+A minute that isn't covered is then taken at its best, with every "maybe" carer there and no "maybe"
+child, in all rooms. If the other rooms could then spare what the room would lack, besides the carers
+who are named for earlier shortfalls, the log can't settle it. Only otherwise does it say "too few
+spare carers". An unsettled minute names nobody and holds nobody back, and if there are any, a last
+line totals them:
+
+      Babies, 07:00-07:01: Devi from Toddlers
+      Babies, 07:01-16:00: can't tell (records missing or times uncertain)
+      Minutes covered by these moves: 1 of 540
+      Minutes that the log can't settle: 539
 
 **Rooms that are short at the same time share the spare carers,** since nobody can go to two. The
 shortfall that's first in the report chooses first. So a later one may have "too few spare carers"
-although its spare column names someone.
+although its spare column names someone. **Other moves might cover more minutes,** as when the first
+room takes two carers who could each have covered a room.
 
 ## What to type
 Both files are plain UTF-8 text, so names may be in Tamil or Sinhala. Capitals don't matter, and

@@ -16,6 +16,7 @@ pub data Survey {
   doubtful: List<Room>,
   uncertain: List<Room>,
   short: List<Room>,
+  spare_at_best: Int,  // from all the rooms together
 }
 
 // Part of a shortfall in which nothing changed. `rivals` are the other rooms that may have needed
@@ -126,7 +127,7 @@ fn survey(today: Day, ranges: [Step], minute: Minute) -> Survey {
   proved require are_ranges_of(today, ranges)
   claim is_survey_of(today, minute, result)
 
-  var found = Survey { offers: [], doubtful: [], uncertain: [], short: [] }
+  var found = Survey { offers: [], doubtful: [], uncertain: [], short: [], spare_at_best: 0 }
   for room in 0..today.rooms.size {
     invariant every offer in found.offers { offer.room < room and is_safe(today, minute, offer) }
     invariant every i in 0..found.offers.size {
@@ -155,6 +156,7 @@ fn survey(today: Day, ranges: [Step], minute: Minute) -> Survey {
     }
 
     staffing = today.staffing(room, minute)
+    found.spare_at_best += staffing.spare_at_best()
     if staffing.verdict() != :met { found.short.push(room) }
     if staffing.spare() > 0 {
       found.offers.push(offer_from(today, room, minute))
@@ -184,7 +186,7 @@ fn cover_of(today: Day, room: Room, minute: Minute, found: Survey) -> Cover {
   proved require today.staffing(room, minute).verdict() != :met
   claim is_cover_of(today, room, minute, result)
 
-  Survey { offers, doubtful, uncertain, short } = found
+  Survey { offers, doubtful, uncertain, short, .. } = found
   named: List<Room> = if offers.is_empty() { doubtful.filter(other => other != room) } else { [] }
   Cover {
     staffing: today.staffing(room, minute),

@@ -1180,6 +1180,25 @@ test "--moves doesn't blame a missing record on too few carers" with scenarios {
   expect_moves(slipless_register, "{four_babies}\n07:00 arrive Toddlers: Devi", lines.lines())
 }
 
+test "--moves counts the unsettled minutes for each room, even if they hang on one carer"
+    with scenarios {
+  log = """
+    date: 2027-01-07
+    00:00-20:00 arrive Preschool: Selvi
+    00:00 arrive Babies: Kavin
+    00:00 arrive Toddlers: Ravi
+    20:00 pickup: Kavin, Ravi
+    21:00 leave: Selvi
+    """
+  lines = """
+    Babies, 00:00-20:00: can't tell (records missing or times uncertain)
+    Toddlers, 00:00-20:00: can't tell (records missing or times uncertain)
+    Minutes covered by these moves: 0 of 2,400
+    Minutes that the log can't settle: 2,400
+    """
+  expect_moves(three_rooms, log, lines.lines())
+}
+
 test "--moves says too few only where even the best case has too few" with scenarios {
   log = """
     date: 2027-01-07

@@ -13,11 +13,14 @@ import ./trail { Room }
 data Spare { carer: Size, from: Room }
 pub data Move { carer: Size, from: Room, to: Room }
 
-// Part of a definite shortfall in which the same carers would have come from the same rooms. It has
-// no moves if too few were spare.
-pub data Advice { room: Room, span: Span, moves: List<Move> }
+// One minute's moves, and the rooms that too few carers were left for, even at best.
+data Plan { moves: List<Move>, too_few: List<Room> }
 
-pub fn Advice.is_covered(self) -> Bool { not @moves.is_empty() }
+// It's unsettled if too few carers were left for certain, but there were enough at best.
+pub type Outcome = covered(List<Move>) | unsettled | too_few
+
+// Part of a definite shortfall in which the outcome stays the same.
+pub data Advice { room: Room, span: Span, outcome: Outcome }
 
 spec fn is_certainly_in(today: Day, minute: Minute, carer: Size, room: Room) -> Bool {
   today.occupants(room, minute).has(Occupant { person: carer, role: :carer, is_certain: true })
@@ -69,21 +72,21 @@ fn spare_carers(today: Day, minute: Minute, offers: [Offer]) -> List<Spare> {
 
 // The rooms that are short in one minute share its spare carers, since nobody can go to two. Each
 // in turn takes all that it lacks from those who are left, or else takes none.
-fn in_minute(today: Day, minute: Minute, offers: [Offer], definite: [Shortfall]) -> List<Move> {
-  proved require cover.are_the_offers(today, minute, offers)
-  claim are_sound(today, minute, result)
+fn in_minute(today: Day, minute: Minute, survey: Survey, definite: [Shortfall]) -> Plan {
+  proved require cover.is_survey_of(today, minute, survey)
+  claim are_sound(today, minute, result.moves)
 
   // A room only goes without if the spare carers whom no other room took are too few for it.
   claim every shortfall in definite {
     if shortfall.span.from <= minute < shortfall.span.until
-        and not result.any(move => move.to == shortfall.room) {
+        and not result.moves.any(move => move.to == shortfall.room) {
       lack = today.staffing(shortfall.room, minute).lack()
-      lack == 0 or lack > offers.sum(offer => offer.count) - result.size
+      lack == 0 or lack > survey.offers.sum(offer => offer.count) - result.moves.size
     }
   }
 
-  spares = spare_carers(today, minute, offers)
-  var moves = List<Move>()
+  spares = spare_carers(today, minute, survey.offers)
+  var moves = List<Move>(), too_few = List<Room>()
   for turn, shortfall in definite {
     invariant every done in definite[..turn] {
       if done.span.from <= minute < done.span.until
@@ -104,9 +107,18 @@ fn in_minute(today: Day, minute: Minute, offers: [Offer], definite: [Shortfall])
     }
 
     if not shortfall.span.from <= minute < shortfall.span.until { continue }
-    lack = today.staffing(shortfall.room, minute).lack()
+    staffing = today.staffing(shortfall.room, minute)
+    lack = staffing.lack()
     left = spares[moves.size..]
-    if lack > left.size { continue }
+    if lack > left.size {
+      // A room that's definitely short adds nothing to the survey's total.
+      if staffing.lack_at_best() > survey.spare_at_best - moves.size {
+        too_few.push(shortfall.room)
+      }
+
+      continue
+    }
+
     moves.append(left[..lack].map(spare => Move {
       carer: spare.carer,
       from: spare.from,
@@ -120,39 +132,46 @@ fn in_minute(today: Day, minute: Minute, offers: [Offer], definite: [Shortfall])
     no_more_move_than_are_spare(moves, spares, move.from)
   }
 
-  moves
+  Plan { moves, too_few }
 }
 
-// Has the moves for each minute of the day.
-fn plan(today: Day, surveys: [Survey], definite: [Shortfall]) -> List<List<Move>> {
+// Has a plan for each minute of the day.
+fn plan(today: Day, surveys: [Survey], definite: [Shortfall]) -> List<Plan> {
   proved require cover.are_surveys_of(today, surveys)
   claim result.size == minutes_in_day
-  claim every minute in 0..minutes_in_day { are_sound(today, minute, result[minute]) }
+  claim every minute in 0..minutes_in_day { are_sound(today, minute, result[minute].moves) }
 
-  List.filled_by(minutes_in_day, minute => {
-    in_minute(today, minute, surveys[minute].offers, definite)
-  })
+  List.filled_by(minutes_in_day, minute => in_minute(today, minute, surveys[minute], definite))
 }
 
-// Whether, in each of its minutes, it has just the planned moves into its room.
-spec fn Advice.follows(self, by_minute: [List<Move>]) -> Bool {
-  @span.from < @span.until <= by_minute.size and every minute in @span.from..@span.until {
-    @moves == by_minute[minute].filter(move => move.to == @room)
-  }
+fn Plan.outcome(self, room: Room) -> Outcome {
+  claim (result is :covered(_)) == @moves.any(move => move.to == room)
+  claim if result is :covered(moves) { moves == @moves.filter(move => move.to == room) }
+  claim if result is :too_few { @too_few.has(room) }
+
+  arrivals = @moves.filter(move => move.to == room)
+  if not arrivals.is_empty() { return :covered(arrivals) }
+  if @too_few.has(room) { :too_few } else { :unsettled }
 }
 
-fn advice_for(shortfall: Shortfall, by_minute: [List<Move>]) -> List<Advice> {
+// Whether, in each of its minutes, it has what was planned for its room.
+spec fn Advice.follows(self, by_minute: [Plan]) -> Bool {
+  @span.from < @span.until <= by_minute.size
+    and every minute in @span.from..@span.until { @outcome == by_minute[minute].outcome(@room) }
+}
+
+fn advice_for(shortfall: Shortfall, by_minute: [Plan]) -> List<Advice> {
   claim every advice in result { advice.follows(by_minute) }
 
   start = shortfall.span.from
-  arrivals = List.filled_by(shortfall.span.size(), offset => {
-    by_minute[start + offset].filter(move => move.to == shortfall.room)
+  outcomes = List.filled_by(shortfall.span.size(), offset => {
+    by_minute[start + offset].outcome(shortfall.room)
   })
 
-  spans.of(arrivals).map(span => Advice {
+  spans.of(outcomes).map(span => Advice {
     room: shortfall.room,
     span: Span { from: start + span.from, until: start + span.until },
-    moves: arrivals[span.from],
+    outcome: outcomes[span.from],
   })
 }
 

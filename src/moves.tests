@@ -1,13 +1,18 @@
 import ./findings
 import ./sample { day_of }
 
+// An unsettled span ends in a question mark, and one with too few carers in nothing.
 fn advice_on(entries: Str) -> List<Text> {
   today = day_of(entries)
   advise(today, cover.surveys(today), findings.of(today).shortfalls).map(advice => {
-    names = advice.moves.map(move => today.people[move.carer].name)
+    words: Text = match advice.outcome {
+      :covered(moves) => moves.map(move => " {today.people[move.carer].name}").join("")
+      :unsettled => " ?"
+      :too_few => ""
+    }
+
     span = advice.span
-    "{today.rooms[advice.room]} {clock.format(span.from)}-{clock.format(span.until)}:"
-      + names.map(name => " {name}").join("")
+    "{today.rooms[advice.room]} {clock.format(span.from)}-{clock.format(span.until)}:{words}"
   })
 }
 
@@ -78,7 +83,31 @@ test "a carer who's only a maybe in the short room isn't counted on" {
     08:30 pickup: Kavin, Nila, Amal
     09:00 leave: Malar, Devi, Rani
     """)
-    == ["Babies 08:00-08:10:", "Babies 08:10-08:20: Malar Devi", "Babies 08:20-08:30: Malar"]
+    == ["Babies 08:00-08:10: ?", "Babies 08:10-08:20: Malar Devi", "Babies 08:20-08:30: Malar"]
+}
+
+test "carers who are named for an earlier shortfall aren't left, even at best" {
+  expect advice_on("""
+    07:00 arrive Garden: Malar
+    08:00 arrive Toddlers: Ravi
+    08:05 arrive Babies: Kavin
+    08:10-08:30 arrive Garden: Devi
+    08:20 pickup: Kavin, Ravi
+    09:00 leave: Malar, Devi
+    """)
+    == ["Toddlers 08:00-08:20: Malar", "Babies 08:05-08:10:", "Babies 08:10-08:20: ?"]
+}
+
+test "an unsettled shortfall holds nobody back, and a later one's carers still count for it" {
+  expect advice_on("""
+    07:00 arrive Garden: Malar
+    07:00-08:30 arrive Garden: Devi
+    08:00 arrive Babies: Kavin, Nila, Amal
+    08:10 arrive Toddlers: Ravi
+    08:20 pickup: Kavin, Nila, Amal, Ravi
+    09:00 leave: Malar, Devi
+    """)
+    == ["Babies 08:00-08:20: ?", "Toddlers 08:10-08:20: Malar"]
 }
 
 test "the first and last minutes of the day can be covered" {

@@ -115,6 +115,10 @@ pub fn Staffing.spare(self) -> Int { max(@carers.least - @needed.most, 0) }
 // How many more carers the room needs, if every doubt goes against it.
 pub fn Staffing.lack(self) -> Int { max(@needed.most - @carers.least, 0) }
 
+// The same two, if every "maybe" carer was there and no "maybe" child.
+pub fn Staffing.spare_at_best(self) -> Int { max(@carers.most - @needed.least, 0) }
+pub fn Staffing.lack_at_best(self) -> Int { max(@needed.least - @carers.most, 0) }
+
 pub fn Staffing.may_have_spare(self) -> Bool { @carers.most > @needed.least }
 
 proof fn truth_is_in_range(rule: Rule, occupants: [Occupant], stayed: Set<Size>) {

@@ -6,7 +6,7 @@ import ./cover
 import ./day { Day }
 import ./findings { Findings }
 import ./missing { Missing }
-import ./moves { Advice }
+import ./moves { Advice, Outcome }
 import ./ratios { Range, Staffing }
 import ./shortfalls { Shortfall }
 import ./spans { Span }
@@ -160,16 +160,28 @@ fn moves_section(today: Day, all_advice: [Advice]) -> Text {
     )
   }
 
-  covered = all_advice.sum(advice => if advice.is_covered() { advice.span.size() } else { 0 })
   total = all_advice.sum(advice => advice.span.size())
-  text + "  Minutes covered by these moves: {covered.with_commas()} of {total.with_commas()}\n"
+  covered = minutes_where(all_advice, outcome => outcome is :covered(_))
+  text.add("  Minutes covered by these moves: {covered.with_commas()} of {total.with_commas()}\n")
+  unsettled = minutes_where(all_advice, outcome => outcome is :unsettled)
+  if unsettled > 0 {
+    text.add("  Minutes that the log can't settle: {unsettled.with_commas()}\n")
+  }
+
+  text
+}
+
+fn minutes_where(all_advice: [Advice], is_counted: fn(Outcome) -> Bool) -> Int {
+  all_advice.sum(advice => if is_counted(advice.outcome) { advice.span.size() } else { 0 })
 }
 
 fn moves_text(today: Day, advice: Advice) -> Text {
-  if not advice.is_covered() { return "too few spare carers" }
-  advice.moves
-    .map(move => "{today.people[move.carer].name} from {today.rooms[move.from]}")
-    .join(", ")
+  match advice.outcome {
+    :covered(chosen) =>
+      chosen.map(move => "{today.people[move.carer].name} from {today.rooms[move.from]}").join(", ")
+    :unsettled => "can't tell (records missing or times uncertain)"
+    :too_few => "too few spare carers"
+  }
 }
 
 fn span_text(span: Span) -> Text { "{clock.format(span.from)}-{clock.format(span.until)}" }
