@@ -68,8 +68,15 @@ pub spec fn has_range(today: Day, room: Room, minute: Minute) -> Bool {
   }
 }
 
+// How many carers the first `rooms` rooms could spare together, if every doubt fell their way.
+pub spec fn spare_at_best(today: Day, minute: Minute, rooms: Int) -> Int {
+  if not 0 < rooms <= today.rooms.size { return 0 }
+  spare_at_best(today, minute, rooms - 1) + today.staffing(rooms - 1, minute).spare_at_best()
+}
+
 pub spec fn is_survey_of(today: Day, minute: Minute, found: Survey) -> Bool {
   are_the_offers(today, minute, found.offers)
+    and found.spare_at_best == spare_at_best(today, minute, today.rooms.size)
     and (every room in found.doubtful { room < today.rooms.size })
     and every room in 0..today.rooms.size {
       staffing = today.staffing(room, minute)
@@ -129,6 +136,7 @@ fn survey(today: Day, ranges: [Step], minute: Minute) -> Survey {
 
   var found = Survey { offers: [], doubtful: [], uncertain: [], short: [], spare_at_best: 0 }
   for room in 0..today.rooms.size {
+    invariant found.spare_at_best == spare_at_best(today, minute, room)
     invariant every offer in found.offers { offer.room < room and is_safe(today, minute, offer) }
     invariant every i in 0..found.offers.size {
       every j in 0..i { found.offers[j].room < found.offers[i].room }

@@ -39,6 +39,31 @@ pub spec fn are_sound(today: Day, minute: Minute, moves: [Move]) -> Bool {
     }
 }
 
+// Whether each room in `too_few` had too few left once the shortfalls before its own had theirs.
+spec fn Plan.justifies_too_few(self, today: Day, minute: Minute, definite: [Shortfall]) -> Bool {
+  every room in @too_few {
+    any turn, shortfall in definite {
+      includes(shortfall, room, minute)
+        and are_too_few(today, minute, room, named_for(definite[..turn], minute, @moves))
+    }
+  }
+}
+
+// Whether the room lacks more, even at best, than could be spared besides `named` carers.
+spec fn are_too_few(today: Day, minute: Minute, room: Room, named: Int) -> Bool {
+  today.staffing(room, minute).lack_at_best()
+    > cover.spare_at_best(today, minute, today.rooms.size) - named
+}
+
+// How many of a minute's moves are for those shortfalls.
+spec fn named_for(earlier: [Shortfall], minute: Minute, moves: [Move]) -> Int {
+  moves.count(move => earlier.any(shortfall => includes(shortfall, move.to, minute)))
+}
+
+spec fn includes(shortfall: Shortfall, room: Room, minute: Minute) -> Bool {
+  shortfall.room == room and shortfall.span.from <= minute < shortfall.span.until
+}
+
 // As many from each room as it offers, so they can all go at once. They're in the register's order.
 fn spare_carers(today: Day, minute: Minute, offers: [Offer]) -> List<Spare> {
   proved require cover.are_the_offers(today, minute, offers)
@@ -74,7 +99,7 @@ fn spare_carers(today: Day, minute: Minute, offers: [Offer]) -> List<Spare> {
 // in turn takes all that it lacks from those who are left, or else takes none.
 fn in_minute(today: Day, minute: Minute, survey: Survey, definite: [Shortfall]) -> Plan {
   proved require cover.is_survey_of(today, minute, survey)
-  claim are_sound(today, minute, result.moves)
+  claim are_sound(today, minute, result.moves), result.justifies_too_few(today, minute, definite)
 
   // A room only goes without if the spare carers whom no other room took are too few for it.
   claim every shortfall in definite {
@@ -93,6 +118,17 @@ fn in_minute(today: Day, minute: Minute, survey: Survey, definite: [Shortfall]) 
           and not moves.any(move => move.to == done.room) {
         today.staffing(done.room, minute).lack() == 0
           or today.staffing(done.room, minute).lack() > spares.size - moves.size
+      }
+    }
+
+    invariant every move in moves {
+      any done in definite[..turn] { includes(done, move.to, minute) }
+    }
+
+    invariant every room in too_few {
+      any done in 0..turn {
+        includes(definite[done], room, minute)
+          and are_too_few(today, minute, room, named_for(definite[..done], minute, moves))
       }
     }
 
@@ -140,6 +176,9 @@ fn plan(today: Day, surveys: [Survey], definite: [Shortfall]) -> List<Plan> {
   proved require cover.are_surveys_of(today, surveys)
   claim result.size == minutes_in_day
   claim every minute in 0..minutes_in_day { are_sound(today, minute, result[minute].moves) }
+  claim every minute in 0..minutes_in_day {
+    result[minute].justifies_too_few(today, minute, definite)
+  }
 
   List.filled_by(minutes_in_day, minute => in_minute(today, minute, surveys[minute], definite))
 }

@@ -125,3 +125,19 @@ pub proof fn enough_at_worst_is_enough(
 
   ranges_hold_whoever_stayed(rule, occupants, stayed)
 }
+
+// Whoever stayed, a room that has enough after losing some carers would have at best too.
+pub proof fn none_are_spare_beyond_the_best(
+  rule: Rule,
+  occupants: [Occupant],
+  stayed: Set<Size>,
+  lost: Int,
+) {
+  spec present = really_present(occupants, stayed)
+  spec found = staffing(rule, occupants)
+  claim if are_enough(rule, carers_among(present) - lost, present) {
+    found.carers.most - lost >= found.needed.least
+  }
+
+  ranges_hold_whoever_stayed(rule, occupants, stayed)
+}
