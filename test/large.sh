@@ -56,3 +56,12 @@ echo "the large lopsided-day took $(( $(date +%s) - start )) s with --moves"
 [ "$code" = 1 ]
 grep -qx '  R29, 12:00-23:00: too few spare carers' out
 grep -qx '  Minutes covered by these moves: 20,040 of 20,700' out
+
+# Without one carer's departure, the log can't say whether the last room could be covered by noon.
+grep -vx '23:00 leave: P0' lopsided-day > careless-day
+code=0
+"$PROGRAM" register careless-day --moves > out || code=$?
+[ "$code" = 1 ]
+grep -qx "  R29, 00:01-12:00: can't tell (records missing or times uncertain)" out
+grep -qx '  R29, 12:00-23:00: too few spare carers' out
+grep -qx "  Minutes that the log can't settle: 719" out
