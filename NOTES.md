@@ -85,5 +85,5 @@ The gaps in rules 2 to 5, 12 and 16 are those that the log shows, and each is in
 - No two people in the register may share a name, and no two rooms. Invisible characters, such as a
   zero-width space or a Sinhala joiner, don't make a name different, in either file. Nor do they
   save one from being refused as only initials, or for its `and`.
-- A person's name that's just full stops or invisible characters is refused as only initials.
+- A person's name that's just full stops or joiners is refused as only initials.
 - With `--at`, the exit code is still for the whole day.

@@ -46,10 +46,9 @@ aren't enough, nobody is named. The total gives the minutes for which carers are
 whole length of the definite shortfalls.
 
 A minute that isn't covered is then taken at its best, with every "maybe" carer there and no "maybe"
-child, in all rooms. If the other rooms could then spare what the room would lack, besides the carers
-who are named for earlier shortfalls, the log can't settle it. Only otherwise does it say "too few
-spare carers". An unsettled minute names nobody and holds nobody back, and if there are any, a last
-line totals them:
+child, in all rooms. If the other rooms could then spare what the room would lack, besides those
+named for earlier shortfalls, it says "can't tell", and otherwise "too few spare carers". Either way
+it names nobody and holds nobody back. A last line totals the "can't tell" minutes, if there are any:
 
       Babies, 07:00-07:01: Devi from Toddlers
       Babies, 07:01-16:00: can't tell (records missing or times uncertain)
@@ -193,7 +192,7 @@ Within those limits, these are proved for every day that the program has read an
   feeding visit with only one end in the log is flagged too. If a return and the departure after it
   are both missing, just the departure is flagged. No record is called missing when it's there.
 - **A child's ratio** is that of the youngest age that they're under on the day. No ratio is
-  stricter than one for a younger age, so no child gets a looser one than any age that they're under.
+  stricter than one for a younger age, so no child's is looser than that of any age they're under.
 - **No name** of a person or a room has a colon in it.
 - **Shortfalls.** Whichever of the "maybe" people were really there, the counts were within their
   ranges, a room was short in every minute of a definite shortfall, and it met its ratio in every
@@ -211,7 +210,7 @@ Within those limits, these are proved for every day that the program has read an
   ratio, whichever minute of each range was the true one and whichever of the "maybe" people were
   there. Each carer who's named was certainly in the room that they're taken from, and isn't named
   for two rooms in that minute.
-- **Too few spare carers.** Where that's said of a definite shortfall, the room would still have been
+- **Too few spare carers.** Where that's said of a definite shortfall, the room would have stayed
   short with every carer whom the other rooms could really have spared, less those named in that
   minute for earlier shortfalls. That too holds whatever happened in the gaps and ranges.
 
@@ -220,7 +219,8 @@ words. They don't show that a run finishes: indexes and sums are checked at run 
 failed would stop the program with no report. These are only tested:
 
 - Reading the register, including its opening time and longest feeding visit.
-- Which `#` starts a comment, and refusing the others and the names with just initials, `and` or `&`.
+- Which `#` starts a comment, and that any other is refused.
+- Refusing a name that's only initials, or has `and` or `&` as a word.
 - Finding a log line's number, comment, date, time or range, verb, room and list of names.
 - What each verb stands for, such as that `gone` isn't a pickup, and whom it may be used for.
 - Which spellings count as the same name.
@@ -228,7 +228,7 @@ failed would stop the program with no report. These are only tested:
 - A child's age in months, as when a month lacks their day of birth.
 - That `--moves` goes through every minute of just the definite shortfalls, covers it when enough
   carers are left, and names the first in the register and no more than the room lacks.
-- That it says "can't tell" only if enough carers were left at best.
+- That `--moves` says "can't tell" only if enough carers were left at best.
 - All that's printed, including the room tables, `--at` and the totals of `--moves`, and the exit
   code.
 
