@@ -48,7 +48,7 @@ whole length of the definite shortfalls.
 A minute that isn't covered is then taken at its best, with every "maybe" carer there and no "maybe"
 child, in all rooms. If the other rooms could then spare what the room would lack, besides those
 named for earlier shortfalls, it says "can't tell", and otherwise "too few spare carers". Either way
-it names nobody and holds nobody back. A last line totals the "can't tell" minutes, if there are any:
+it names nobody and holds nobody back. A last line totals the "can't tell" minutes, if any:
 
       Babies, 07:00-07:01: Devi from Toddlers
       Babies, 07:01-16:00: can't tell (records missing or times uncertain)
