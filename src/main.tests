@@ -1,7 +1,44 @@
 // These tests run the real main on a simulated machine.
-import server/scenarios { CommandResult, run_command, write_file }
+import server/scenarios { CommandResult }
 import ./acting { time_text }
-import ./sample
+
+with scenarios
+
+fn run_with(files: [(Str, [u8])], arguments: Str) -> CommandResult {
+  var result: CommandResult? = none
+  scenarios.run(main, autostart: false, files: files, () => {
+    result = scenarios.run_command(arguments)
+  })
+
+  result else panic("the command has run")
+}
+
+// Runs the command on a register and a log, which it knows as register.txt and log.txt.
+fn run_on(creche: [u8], log: [u8], options: Str = "") -> CommandResult {
+  run_with([("register.txt", creche), ("log.txt", log)], "register.txt log.txt {options}")
+}
+
+fn refusal(message: Str) -> CommandResult { CommandResult { exit_code: 2, stderr: message } }
+
+// `settings` starts on line 10.
+fn usual_register(
+  rooms: Str = "Babies, Toddlers",
+  carers: Str = "Malar, Devi, Rani",
+  settings: Str = "",
+) -> Text {
+  """
+    rooms: {rooms}
+    ratio under 12 months: 3 per carer
+    ratio under 3 years: 5 per carer
+    ratio under 6 years: 8 per carer
+    carers: {carers}
+    child born 2026-06-14: Kavin, Kayal
+    child born 2026-04-02: Nila, Amal
+    child born 2025-03-09: Ravi, Sita
+    child born 2022-08-30: Tharushi, Vijay
+    {settings}
+    """
+}
 
 const good_log = """
   date: 2027-01-07
@@ -10,178 +47,150 @@ const good_log = """
   12:00 leave: Malar
   """
 
-fn with_tool(scene: fn()) {
-  scenarios.run(
-    main,
-    autostart: false,
-    files: [("creche", sample.register_text), ("good", good_log)],
-    scene,
+test "a day with nothing wrong" {
+  creche = usual_register(rooms: "Babies, Toddlers, Garden")
+  expect run_on(creche, good_log) == CommandResult {
+    stdout: """
+      Carers and children on 2027-01-07
+      0 definite shortfalls, 0 possible shortfalls
+      0 missing pickups, 0 other missing records
+
+      ROOM BY ROOM
+
+      Babies
+        from   children  carers  needed  short?  what changed
+        07:00  1         1       1               Malar, Kavin arrived (line 2)
+        12:00  0         0       0               Malar went off duty (line 4)
+                                                 Kavin picked up (line 3)
+
+      Toddlers: nobody was recorded here.
+
+      Garden: nobody was recorded here.
+
+      """,
+  }
+}
+
+test "bad input gets no report, and each message names its file and line" {
+  bad = "07:00 arrive Babies: Kevin\nrooms: A"
+  expect run_on(usual_register(), bad) == refusal("""
+    log.txt:1: the register has nobody called Kevin
+    log.txt:2: "rooms:" isn't a time such as 07:30 or 14:05
+
+    """)
+  expect run_with([("bad", bad), ("good", good_log)], "bad good") == refusal(
+    "bad:1: expected rooms, carers, child born DATE, ratio under AGE, mixed ages, opens or longest feeding visit\n"
   )
+
+  files: List<(Str, [u8])> = [("creche", usual_register()), ("undated", "")]
+  expect run_with(files, "creche undated")
+    == refusal("undated: the log needs a line such as date: 2027-01-31\n")
+  expect run_with(files, "creche absent") == refusal("carers: absent: no such file or folder\n")
+  expect run_with(files, "creche").exit_code == 2
 }
 
-fn refusal(message: Str) -> CommandResult { CommandResult { exit_code: 2, stderr: message } }
+test "missing records are flagged, with pickups first" {
+  log = """
+    date: 2027-01-07
+    07:00 arrive Babies: Malar, Devi, Rani, Kavin, Nila, Amal
+    08:00 feed: Nila
+    08:20 fed: Amal
+    09:00 seen Babies: Kavin
+    10:00 break: Devi
+    13:00 arrive Babies: Kavin
+    14:00 gone: Nila
+    16:00 pickup: Amal
+    17:00 leave: Malar, Devi
+    """
+  result = run_on(usual_register(), log)
+  expect result.exit_code == 1
+  expect result.stdout.contains("""
+    3 missing pickups, 3 other missing records
 
-test "a day with nothing wrong" with scenarios {
-  with_tool(() => {
-    expect run_command("creche good") == CommandResult {
-      stdout: """
-        Carers and children on 2027-01-07
-        0 definite shortfalls, 0 possible shortfalls
-        0 missing pickups, 0 other missing records
+    MISSING PICKUPS
+      Nila (Babies): no pickup recorded between 08:00 (line 3) and 14:00 (line 8).
+      Kavin (Babies): no pickup recorded between 09:00 (line 5) and 13:00 (line 7).
+      Kavin (Babies): no pickup recorded after 13:00 (line 7). May still be there.
 
-        ROOM BY ROOM
+    OTHER MISSING RECORDS
+      Rani (Babies): no departure recorded after 07:00 (line 2). May still be there.
+      Amal (Babies): no start of a feeding visit recorded between 07:00 (line 2) and 08:20 (line 4).
+      Devi (Babies): no return from a break recorded between 10:00 (line 6) and 17:00 (line 10).
 
-        Babies
-          from   children  carers  needed  short?  what changed
-          07:00  1         1       1               Malar, Kavin arrived (line 2)
-          12:00  0         0       0               Malar went off duty (line 4)
-                                                   Kavin picked up (line 3)
-
-        Toddlers: nobody was recorded here.
-
-        Garden: nobody was recorded here.
-
-        """,
-    }
-  })
+    """)
 }
 
-test "bad input gets no report, and each message names its file and line" with scenarios {
-  with_tool(() => {
-    write_file("bad", "07:00 arrive Babies: Kevin\nrooms: A")
-    write_file("undated", "")
-    expect run_command("creche bad") == refusal("""
-      bad:1: the register has nobody called Kevin
-      bad:2: "rooms:" isn't a time such as 07:30 or 14:05
+test "shortfalls are listed in order of time, with what began each" {
+  log = """
+    date: 2027-01-07
+    07:00 arrive Babies: Malar, Kavin
+    07:30 arrive Toddlers: Ravi
+    07:40 pickup: Ravi
+    10:00 break: Malar
+    12:00 pickup: Kavin
+    12:00 leave: Malar
+    """
+  result = run_on(usual_register(), log)
+  expect result.exit_code == 1
+  expect result.stdout.contains("2 definite shortfalls, 1 possible shortfall\n")
+  expect result.stdout.contains("""
+    SHORTFALLS
 
-      """)
-    expect run_command("bad good") == refusal(
-      "bad:1: expected rooms, carers, child born DATE, ratio under AGE, mixed ages, opens or longest feeding visit\n"
-    )
-    expect run_command("creche undated")
-      == refusal("undated: the log needs a line such as date: 2027-01-31\n")
-    expect run_command("creche absent") == refusal("carers: absent: no such file or folder\n")
-    expect run_command("creche").exit_code == 2
-  })
+    Toddlers, 07:30-07:40 (10 minutes): definite shortfall
+      Began when: Ravi arrived (line 3)
+      when         children  carers  needed  spare in another room
+      07:30-07:40  1         0       1       nobody
+
+    Babies, 10:00-10:01 (1 minute): definite shortfall
+      Began when: Malar went out for a break (line 5)
+      when         children  carers  needed  spare in another room
+      10:00-10:01  1         0       1       nobody
+
+    Babies, 10:01-12:00 (119 minutes): possible shortfall
+      No longer definite when: Malar may have come back (no return recorded after line 5)
+      when         children  carers  needed  spare in another room
+      10:01-12:00  1         0-1     1       nobody
+
+    """)
 }
 
-test "missing records are flagged, with pickups first" with scenarios {
-  with_tool(() => {
-    write_file(
-      "log",
-      """
-        date: 2027-01-07
-        07:00 arrive Babies: Malar, Devi, Rani, Kavin, Nila, Amal
-        08:00 feed: Nila
-        08:20 fed: Amal
-        09:00 seen Babies: Kavin
-        10:00 break: Devi
-        13:00 arrive Babies: Kavin
-        14:00 gone: Nila
-        16:00 pickup: Amal
-        17:00 leave: Malar, Devi
-        """,
-    )
-    result = run_command("creche log")
-    expect result.exit_code == 1
-    expect result.stdout.contains("""
-      3 missing pickups, 3 other missing records
+test "--at names everyone in each room, and still flags missing pickups" {
+  creche = usual_register(rooms: "Babies, Toddlers, Garden")
+  log = """
+    date: 2027-01-07
+    07:00 arrive Babies: Malar, Kavin, Kayal, Nila, Amal
+    07:00 arrive Toddlers: Ravi
+    12:00 pickup: Kavin, Kayal, Nila, Ravi
+    12:00 leave: Malar
+    """
+  expect run_on(creche, log, "--at 9.30") == CommandResult {
+    exit_code: 1,
+    stdout: """
+      Carers and children on 2027-01-07 at 09:30
 
-      MISSING PICKUPS
-        Nila (Babies): no pickup recorded between 08:00 (line 3) and 14:00 (line 8).
-        Kavin (Babies): no pickup recorded between 09:00 (line 5) and 13:00 (line 7).
-        Kavin (Babies): no pickup recorded after 13:00 (line 7). May still be there.
+      Babies: possible shortfall (carers needed: 1-2)
+        carers: Malar
+        children: Kavin, Kayal, Nila, Amal (maybe)
 
-      OTHER MISSING RECORDS
-        Rani (Babies): no departure recorded after 07:00 (line 2). May still be there.
-        Amal (Babies): no start of a feeding visit recorded between 07:00 (line 2) and 08:20 (line 4).
-        Devi (Babies): no return from a break recorded between 10:00 (line 6) and 17:00 (line 10).
+      Toddlers: definite shortfall (carers needed: 1)
+        carers: none
+        children: Ravi
 
-      """)
-  })
+      Garden: meets its ratio (carers needed: 0)
+        carers: none
+        children: none
+
+      MISSING PICKUPS IN THE WHOLE DAY
+        Amal (Babies): no pickup recorded after 07:00 (line 2). May still be there.
+
+      """,
+  }
+
+  refused = run_on(creche, log, "--at 24:00")
+  expect refused.exit_code == 2 and refused.stderr.contains("must be a time")
 }
 
-test "shortfalls are listed in order of time, with what began each" with scenarios {
-  with_tool(() => {
-    write_file(
-      "log",
-      """
-        date: 2027-01-07
-        07:00 arrive Babies: Malar, Kavin
-        07:30 arrive Toddlers: Ravi
-        07:40 pickup: Ravi
-        10:00 break: Malar
-        12:00 pickup: Kavin
-        12:00 leave: Malar
-        """,
-    )
-    result = run_command("creche log")
-    expect result.exit_code == 1
-    expect result.stdout.contains("2 definite shortfalls, 1 possible shortfall\n")
-    expect result.stdout.contains("""
-      SHORTFALLS
-
-      Toddlers, 07:30-07:40 (10 minutes): definite shortfall
-        Began when: Ravi arrived (line 3)
-        when         children  carers  needed  spare in another room
-        07:30-07:40  1         0       1       nobody
-
-      Babies, 10:00-10:01 (1 minute): definite shortfall
-        Began when: Malar went out for a break (line 5)
-        when         children  carers  needed  spare in another room
-        10:00-10:01  1         0       1       nobody
-
-      Babies, 10:01-12:00 (119 minutes): possible shortfall
-        No longer definite when: Malar may have come back (no return recorded after line 5)
-        when         children  carers  needed  spare in another room
-        10:01-12:00  1         0-1     1       nobody
-
-      """)
-  })
-}
-
-test "--at names everyone in each room, and still flags missing pickups" with scenarios {
-  with_tool(() => {
-    write_file(
-      "log",
-      """
-        date: 2027-01-07
-        07:00 arrive Babies: Malar, Kavin, Nila, Amal
-        07:00 arrive Toddlers: Ravi
-        12:00 pickup: Kavin, Nila, Ravi
-        12:00 leave: Malar
-        """,
-    )
-    expect run_command("creche log --at 9.30") == CommandResult {
-      exit_code: 1,
-      stdout: """
-        Carers and children on 2027-01-07 at 09:30
-
-        Babies: possible shortfall (carers needed: 1-2)
-          carers: Malar
-          children: Kavin, Nila, Amal (maybe)
-
-        Toddlers: definite shortfall (carers needed: 1)
-          carers: none
-          children: Ravi
-
-        Garden: meets its ratio (carers needed: 0)
-          carers: none
-          children: none
-
-        MISSING PICKUPS IN THE WHOLE DAY
-          Amal (Babies): no pickup recorded after 07:00 (line 2). May still be there.
-
-        """,
-    }
-
-    refused = run_command("creche log --at 24:00")
-    expect refused.exit_code == 2 and refused.stderr.contains("must be a time")
-  })
-}
-
-test "any one finding gives exit code 1, even with --at for a time when all was well"
-    with scenarios {
+test "any one finding gives exit code 1, even with --at for a time when all was well" {
   (entries, summary) = each(
     (
       "08:00 break: Malar\n08:10 back: Malar",
@@ -196,13 +205,11 @@ test "any one finding gives exit code 1, even with --at for a time when all was 
       "0 definite shortfalls, 0 possible shortfalls\n0 missing pickups, 1 other",
     ),
   )
-  with_tool(() => {
-    write_file("log", "{good_log}\n{entries}")
-    result = run_command("creche log")
-    expect result.exit_code == 1 and result.stdout.contains(summary)
-    expect run_command("creche log --at 07:00").exit_code == 1
-    expect run_command("creche good --at 07:00").exit_code == 0
-  })
+  log = "{good_log}\n{entries}"
+  result = run_on(usual_register(), log)
+  expect result.exit_code == 1 and result.stdout.contains(summary)
+  expect run_on(usual_register(), log, "--at 07:00").exit_code == 1
+  expect run_on(usual_register(), good_log, "--at 07:00").exit_code == 0
 }
 
 // The room has just enough carers from the children's first birthday on.
@@ -210,56 +217,30 @@ test "a room of any size is judged by the log's date, at any time of day" (
   size: u8,
   years: u8,
   is_birthday: Bool,
-) with scenarios {
+) {
   (count, year, start) = (Int(size) + 1, 2000 + Int(years), each(0, 750, 1438))
   carers = List.filled_by(count, at => "C{at}").join(", ")
   children = List.filled_by(2 * count, at => "K{at}").join(", ")
   date = "{year + 1}-03-{if is_birthday { 15 } else { 14 }}"
   (from, until) = (time_text(start), time_text(start + 1))
-  with_tool(() => {
-    write_file(
-      "register",
-      """
-        room: Big Room
-        ratio under 1 year: 1 per carer
-        ratio under 2 years: 2 per carer
-        carers: {carers}
-        child born {year}-03-15: {children}
-        """,
-    )
-    write_file(
-      "log",
-      """
-        date: {date}
-        {from} arrive Big Room: {carers}, {children}
-        {until} pickup: {children}
-        {until} leave: {carers}
-        """,
-    )
-    result = run_command("register log")
-    expect result.exit_code == if is_birthday { 0 } else { 1 }
-    expect result.stdout.starts_with("Carers and children on {date}\n")
-    shortfall_row = "{from}-{until} {2 * count} {count} {2 * count} nobody"
-    expect result.stdout.words().list().join(" ").contains(shortfall_row) == not is_birthday
-  })
-}
-
-const small_register = """
-  rooms: Babies, Toddlers
-  ratio under 12 months: 3 per carer
-  ratio under 3 years: 5 per carer
-  carers: Malar, Devi, Rani
-  child born 2026-06-14: Kavin, Kayal, Nila, Amal
-  child born 2025-03-09: Ravi
-  """
-
-// `settings` starts on line 7 of the register.
-fn expect_day(settings: Str, log: Str, expected: CommandResult, options: Str = "") {
-  with_tool(() => {
-    write_file("register.txt", "{small_register}\n{settings}")
-    write_file("log.txt", log)
-    expect run_command("register.txt log.txt {options}") == expected
-  })
+  creche = """
+    room: Big Room
+    ratio under 1 year: 1 per carer
+    ratio under 2 years: 2 per carer
+    carers: {carers}
+    child born {year}-03-15: {children}
+    """
+  log = """
+    date: {date}
+    {from} arrive Big Room: {carers}, {children}
+    {until} pickup: {children}
+    {until} leave: {carers}
+    """
+  result = run_on(creche, log)
+  expect result.exit_code == if is_birthday { 0 } else { 1 }
+  expect result.stdout.starts_with("Carers and children on {date}\n")
+  shortfall_row = "{from}-{until} {2 * count} {count} {2 * count} nobody"
+  expect result.stdout.words().list().join(" ").contains(shortfall_row) == not is_birthday
 }
 
 // Kavin's first return and his second start were left out.
@@ -274,7 +255,7 @@ const two_visits_as_one = """
   16:30 leave: Malar
   """
 
-test "a feeding visit that's too long is flagged, and doesn't hide a shortfall" with scenarios {
+test "a feeding visit that's too long is flagged, and doesn't hide a shortfall" {
   stdout = """
     Carers and children on 2027-01-07
     0 definite shortfalls, 1 possible shortfall
@@ -306,13 +287,11 @@ test "a feeding visit that's too long is flagged, and doesn't hide a shortfall" 
     Toddlers: nobody was recorded here.
 
     """
-  expect_day("longest feeding visit: 45 minutes", two_visits_as_one, CommandResult {
-    exit_code: 1,
-    stdout,
-  })
+  creche = usual_register(settings: "longest feeding visit: 45 minutes")
+  expect run_on(creche, two_visits_as_one) == CommandResult { exit_code: 1, stdout }
 }
 
-test "nobody is spare on the strength of a visit that's a minute too long" with scenarios {
+test "nobody is spare on the strength of a visit that's a minute too long" {
   log = """
     date: 2027-01-07
     07:00 arrive Babies: Malar, Devi, Kavin, Kayal, Nila, Amal
@@ -360,10 +339,11 @@ test "nobody is spare on the strength of a visit that's a minute too long" with 
                                                Kavin, Ravi picked up (line 8)
 
     """
-  expect_day("longest feeding visit: 45 minutes", log, CommandResult { exit_code: 1, stdout })
+  creche = usual_register(settings: "longest feeding visit: 45 minutes")
+  expect run_on(creche, log) == CommandResult { exit_code: 1, stdout }
 }
 
-test "--at has a child whose visit is too long as a maybe" with scenarios {
+test "--at has a child whose visit is too long as a maybe" {
   stdout = """
     Carers and children on 2027-01-07 at 11:00
 
@@ -376,8 +356,8 @@ test "--at has a child whose visit is too long as a maybe" with scenarios {
       children: none
 
     """
-  settings = "longest feeding visit: 45 minutes\nopens: 06:00"
-  expect_day(settings, two_visits_as_one, CommandResult { exit_code: 1, stdout }, "--at 11:00")
+  creche = usual_register(settings: "longest feeding visit: 45 minutes\nopens: 06:00")
+  expect run_on(creche, two_visits_as_one, "--at 11:00") == CommandResult { exit_code: 1, stdout }
 }
 
 const day_at_the_limits = """
@@ -391,8 +371,7 @@ const day_at_the_limits = """
   16:30 leave: Malar, Devi
   """
 
-test "an entry at opening time, a visit of just the limit and a long break are fine"
-    with scenarios {
+test "an entry at opening time, a visit of just the limit and a long break are fine" {
   stdout = """
     Carers and children on 2027-01-07
     0 definite shortfalls, 0 possible shortfalls
@@ -413,11 +392,11 @@ test "an entry at opening time, a visit of just the limit and a long break are f
     Toddlers: nobody was recorded here.
 
     """
-  settings = "Opens: 7.00\nlongest feeding visit: 45 minutes"
-  expect_day(settings, day_at_the_limits, CommandResult { stdout })
+  creche = usual_register(settings: "Opens: 7.00\nlongest feeding visit: 45 minutes")
+  expect run_on(creche, day_at_the_limits) == CommandResult { stdout }
 }
 
-test "without the two settings, neither slip is noticed" with scenarios {
+test "with no opening time or longest visit, an entry at 01:00 and a five-hour visit pass" {
   stdout = """
     Carers and children on 2027-01-07
     0 definite shortfalls, 0 possible shortfalls
@@ -438,10 +417,11 @@ test "without the two settings, neither slip is noticed" with scenarios {
     Toddlers: nobody was recorded here.
 
     """
-  expect_day("", two_visits_as_one.replace("07:00", "1.00"), CommandResult { stdout })
+  expect run_on(usual_register(), two_visits_as_one.replace("07:00", "1.00"))
+    == CommandResult { stdout }
 }
 
-test "a bad setting, or a second one, is refused by its line in the register" with scenarios {
+test "a bad setting, or a second one, is refused by its line in the register" {
   (setting, message) = each(
     (
       "longest feeding visit: 0 minutes",
@@ -449,10 +429,11 @@ test "a bad setting, or a second one, is refused by its line in the register" wi
     ),
     ("opens: 06:30", "there's already an opening time"),
   )
-  expect_day("opens: 06:00\n{setting}", day_at_the_limits, refusal("register.txt:8: {message}\n"))
+  creche = usual_register(settings: "opens: 06:00\n{setting}")
+  expect run_on(creche, day_at_the_limits) == refusal("register.txt:11: {message}\n")
 }
 
-test "an afternoon time that's typed as the night is refused by its line" with scenarios {
+test "an afternoon time that's typed as the night is refused by its line" {
   log = """
     date: 2027-01-07
     07:00 arrive Babies: Malar, Kavin, Kayal, Nila, Amal
@@ -461,20 +442,19 @@ test "an afternoon time that's typed as the night is refused by its line" with s
     16:30 leave: Malar, Devi
     """
   message = "log.txt:3: 01:00 is before the crèche opens at 06:00: is it on the 24-hour clock?\n"
-  expect_day("opens: 06:00", log, refusal(message))
+  creche = usual_register(settings: "opens: 06:00")
+  expect run_on(creche, log) == refusal(message)
 }
 
-test "--at takes a time before opening" with scenarios {
-  with_tool(() => {
-    write_file("register", "{sample.register_text}\nopens: 06:00")
-    expect run_command("register good --at 01:00") == run_command("creche good --at 01:00")
-    expect run_command("register good --at 01:00").exit_code == 0
-  })
+test "--at takes a time before opening" {
+  result = run_on(usual_register(settings: "opens: 06:00"), good_log, "--at 01:00")
+  expect result == run_on(usual_register(), good_log, "--at 01:00")
+  expect result.exit_code == 0
 }
 
-const both_settings = "opens: 06:00\nlongest feeding visit: 45 minutes"
+const with_time_limits = usual_register(settings: "opens: 06:00\nlongest feeding visit: 45 minutes")
 
-test "a shortfall is only possible within a range, and its causes give the range" with scenarios {
+test "a shortfall is only possible within a range, and its causes give the range" {
   log = """
     date: 2027-01-07
     07:00 arrive Babies: Malar, Kavin, Kayal, Nila
@@ -531,10 +511,10 @@ test "a shortfall is only possible within a range, and its causes give the range
     Toddlers: nobody was recorded here.
 
     """
-  expect_day(both_settings, log, CommandResult { exit_code: 1, stdout })
+  expect run_on(with_time_limits, log) == CommandResult { exit_code: 1, stdout }
 }
 
-test "entries that share an end minute are put in order, and joined in the table" with scenarios {
+test "entries that share an end minute are put in order, and joined in the table" {
   log = """
     date: 2027-01-07
     16:00-16:30 pickup: Kavin
@@ -571,11 +551,10 @@ test "entries that share an end minute are put in order, and joined in the table
       07:00  0         0       0               Malar arrived at the latest (06:00-07:00, line 7) and moved to Babies (line 6)
 
     """
-  expect_day(both_settings, log, CommandResult { stdout })
+  expect run_on(with_time_limits, log) == CommandResult { stdout }
 }
 
-test "--at has someone within a range as a maybe, and a missing pickup shows the range"
-    with scenarios {
+test "--at has someone within a range as a maybe, and a missing pickup shows the range" {
   log = """
     date: 2027-01-07
     07:00 arrive Babies: Kavin, Kayal, Nila
@@ -599,10 +578,10 @@ test "--at has someone within a range as a maybe, and a missing pickup shows the
       Amal (Babies): no pickup recorded after 07:00-07:20 (line 3). May still be there.
 
     """
-  expect_day(both_settings, log, CommandResult { exit_code: 1, stdout }, "--at 07:20")
+  expect run_on(with_time_limits, log, "--at 07:20") == CommandResult { exit_code: 1, stdout }
 }
 
-test "an entry inside a range is refused, with both lines" with scenarios {
+test "an entry inside a range is refused, with both lines" {
   log = """
     date: 2027-01-07
     07:00-07:45 arrive Babies: Devi
@@ -612,10 +591,10 @@ test "an entry inside a range is refused, with both lines" with scenarios {
     """
   message = "Devi's entries at 07:00-07:45 (line 2) and 07:30 (line 3) overlap: "
     + "one must be over by the time that the other starts"
-  expect_day(both_settings, log, refusal("log.txt:3: {message}\n"))
+  expect run_on(with_time_limits, log) == refusal("log.txt:3: {message}\n")
 }
 
-test "a range on a move is refused" with scenarios {
+test "a range on a move is refused" {
   log = """
     date: 2027-01-07
     07:00 arrive Babies: Devi
@@ -623,10 +602,10 @@ test "a range on a move is refused" with scenarios {
     17:00 leave: Devi
     """
   message = "move needs an exact time, not a range"
-  expect_day(both_settings, log, refusal("log.txt:3: {message}\n"))
+  expect run_on(with_time_limits, log) == refusal("log.txt:3: {message}\n")
 }
 
-test "a range that would leave a child in doubt in two rooms is refused" with scenarios {
+test "a range that would leave a child in doubt in two rooms is refused" {
   log = """
     date: 2027-01-07
     07:00 arrive Babies: Malar, Kavin
@@ -635,26 +614,21 @@ test "a range that would leave a child in doubt in two rooms is refused" with sc
     17:00 leave: Malar
     """
   message = "the log has Kavin as a maybe in Babies, so coming into Toddlers needs an exact time"
-  expect_day(both_settings, log, refusal("log.txt:3: {message}\n"))
+  expect run_on(with_time_limits, log) == refusal("log.txt:3: {message}\n")
 }
 
-test "a range can't start before opening, and opens and --at take none" with scenarios {
-  with_tool(() => {
-    write_file("register", "opens: 06:00\n{sample.register_text}")
-    write_file("log", good_log.replace("07:00", "05:59-07:00"))
-    expect run_command("register log")
-      == refusal("log:2: 05:59 is before the crèche opens at 06:00: is it on the 24-hour clock?\n")
+test "a range can't start before opening, and opens and --at take none" {
+  expect run_on(with_time_limits, good_log.replace("07:00", "05:59-07:00")) == refusal(
+    "log.txt:2: 05:59 is before the crèche opens at 06:00: is it on the 24-hour clock?\n"
+  )
+  expect run_on(usual_register(settings: "opens: 06:00-06:30"), good_log)
+    == refusal("register.txt:10: \"06:00-06:30\" isn't a time such as 07:30 or 14:05\n")
 
-    write_file("register", "opens: 06:00-06:30\n{sample.register_text}")
-    expect run_command("register good")
-      == refusal("register:1: \"06:00-06:30\" isn't a time such as 07:30 or 14:05\n")
-
-    refused = run_command("creche good --at 07:00-07:45")
-    expect refused.exit_code == 2 and refused.stderr.contains("must be a time")
-  })
+  refused = run_on(usual_register(), good_log, "--at 07:00-07:45")
+  expect refused.exit_code == 2 and refused.stderr.contains("must be a time")
 }
 
-test "a visit is flagged if it could have been too long" with scenarios {
+test "a visit is flagged if it could have been too long" {
   log = """
     date: 2027-01-07
     07:00 arrive Babies: Malar, Kavin, Kayal
@@ -696,18 +670,15 @@ test "a visit is flagged if it could have been too long" with scenarios {
     Toddlers: nobody was recorded here.
 
     """
-  expect_day(both_settings, log, CommandResult { exit_code: 1, stdout })
+  expect run_on(with_time_limits, log) == CommandResult { exit_code: 1, stdout }
 }
 
-test "a visit whose shortest reading is just the limit only may be longer" with scenarios {
-  with_tool(() => {
-    write_file("register", "{sample.register_text}\n{both_settings}")
-    write_file("log", "{good_log}\n09:00-09:10 feed: Kavin\n09:55-10:00 fed: Kavin")
-    expect run_command("register log").stdout.contains("(line 6) may be longer than 45 minutes.")
-  })
+test "a visit whose shortest reading is just the limit only may be longer" {
+  log = "{good_log}\n09:00-09:10 feed: Kavin\n09:55-10:00 fed: Kavin"
+  expect run_on(with_time_limits, log).stdout.contains("(line 6) may be longer than 45 minutes.")
 }
 
-test "nobody is spare for certain while their arrival's time is uncertain" with scenarios {
+test "nobody is spare for certain while their arrival's time is uncertain" {
   log = """
     date: 2027-01-07
     07:00 arrive Babies: Malar, Kavin, Kayal, Nila, Amal
@@ -750,36 +721,24 @@ test "nobody is spare for certain while their arrival's time is uncertain" with 
       09:00  0         0       0               Devi, Rani went off duty (line 7)
 
     """
-  expect_day(both_settings, log, CommandResult { exit_code: 1, stdout })
+  expect run_on(with_time_limits, log) == CommandResult { exit_code: 1, stdout }
 }
 
-const three_rooms = """
-  rooms: Babies, Toddlers, Preschool
-  ratio under 12 months: 3 per carer
-  ratio under 3 years: 5 per carer
-  ratio under 6 years: 10 per carer
-  carers: Selvi, Malar, Rani, Devi, Kumari
-  child born 2026-06-14: Kavin, Kayal, Nila, Amal
-  child born 2025-03-09: Ravi
-  child born 2022-08-30: Vijay
-  longest feeding visit: 45 minutes
-  """
+// The order of the carers decides which of them --moves names.
+const five_carers =
+  usual_register(rooms: "Babies, Toddlers, Preschool", carers: "Selvi, Malar, Rani, Devi, Kumari")
 
 // With --moves, the report has to gain just this section, and keep its exit code.
 fn expect_moves(creche: Str, log: Str, lines: [Str], exit_code: u8 = 1) {
-  with_tool(() => {
-    write_file("register.txt", creche)
-    write_file("log.txt", log)
-    plain = run_command("register.txt log.txt")
-    expect plain.exit_code == exit_code and not plain.stdout.contains("MOVES")
-    (top, some(rooms)) = plain.stdout.cut_text("\nROOM BY ROOM\n") else panic("a report has rooms")
-    section = lines.map(line => "  {line}\n").join("")
-    stdout = "{top}\nMOVES THAT WOULD HAVE HELPED\n{section}\nROOM BY ROOM\n{rooms}"
-    expect run_command("register.txt log.txt --moves") == CommandResult { ..plain, stdout }
-  })
+  plain = run_on(creche, log)
+  expect plain.exit_code == exit_code and not plain.stdout.contains("MOVES")
+  (top, some(rooms)) = plain.stdout.cut_text("\nROOM BY ROOM\n") else panic("a report has rooms")
+  section = lines.map(line => "  {line}\n").join("")
+  stdout = "{top}\nMOVES THAT WOULD HAVE HELPED\n{section}\nROOM BY ROOM\n{rooms}"
+  expect run_on(creche, log, "--moves") == CommandResult { ..plain, stdout }
 }
 
-test "--moves goes through an ordinary day's shortfalls" with scenarios {
+test "--moves goes through an ordinary day's shortfalls" {
   creche = """
     rooms: Babies, Toddlers, Preschool
     ratio under 12 months: 3 per carer
@@ -828,7 +787,7 @@ test "--moves goes through an ordinary day's shortfalls" with scenarios {
   expect_moves(creche, log, lines.lines())
 }
 
-test "--moves takes from two rooms when one offers too few" with scenarios {
+test "--moves takes from two rooms when one offers too few" {
   log = """
     date: 2027-01-07
     07:00 arrive Toddlers: Malar, Rani, Ravi
@@ -844,11 +803,10 @@ test "--moves takes from two rooms when one offers too few" with scenarios {
     Babies, 07:40-07:50: Malar from Toddlers
     Minutes covered by these moves: 20 of 20
     """
-  expect_moves(three_rooms, log, lines.lines())
+  expect_moves(five_carers, log, lines.lines())
 }
 
-test "--moves names nobody unless there are enough, and joins minutes with the same words"
-    with scenarios {
+test "--moves names nobody unless there are enough, and joins minutes with the same words" {
   log = """
     date: 2027-01-07
     07:00 arrive Toddlers: Malar, Rani, Ravi
@@ -865,10 +823,10 @@ test "--moves names nobody unless there are enough, and joins minutes with the s
     Babies, 07:40-07:55: Malar from Toddlers
     Minutes covered by these moves: 15 of 25
     """
-  expect_moves(three_rooms, log, lines.lines())
+  expect_moves(five_carers, log, lines.lines())
 }
 
-test "--moves starts a line when the carer or their room changes" with scenarios {
+test "--moves starts a line when the carer or their room changes" {
   log = """
     date: 2027-01-07
     07:00 arrive Babies: Devi, Kumari, Kavin, Kayal, Nila, Amal
@@ -891,10 +849,10 @@ test "--moves starts a line when the carer or their room changes" with scenarios
     Babies, 10:25-10:30: Selvi from Toddlers
     Minutes covered by these moves: 25 of 30
     """
-  expect_moves(three_rooms, log, lines.lines())
+  expect_moves(five_carers, log, lines.lines())
 }
 
-test "--moves allows for the most that a room may have needed" with scenarios {
+test "--moves allows for the most that a room may have needed" {
   log = """
     date: 2027-01-07
     07:00 arrive Toddlers: Malar, Rani, Ravi
@@ -912,10 +870,10 @@ test "--moves allows for the most that a room may have needed" with scenarios {
     Minutes covered by these moves: 30 of 40
     Minutes that the log can't settle: 10
     """
-  expect_moves(three_rooms, log, lines.lines())
+  expect_moves(five_carers, log, lines.lines())
 }
 
-test "--moves takes nobody from a room that may have needed them" with scenarios {
+test "--moves takes nobody from a room that may have needed them" {
   log = """
     date: 2027-01-07
     07:00 arrive Babies: Devi, Kavin
@@ -932,10 +890,10 @@ test "--moves takes nobody from a room that may have needed them" with scenarios
     Minutes covered by these moves: 5 of 15
     Minutes that the log can't settle: 10
     """
-  expect_moves(three_rooms, log, lines.lines())
+  expect_moves(five_carers, log, lines.lines())
 }
 
-test "--moves leaves out possible shortfalls" with scenarios {
+test "--moves leaves out possible shortfalls" {
   log = """
     date: 2027-01-07
     07:00 arrive Toddlers: Rani
@@ -947,15 +905,14 @@ test "--moves leaves out possible shortfalls" with scenarios {
   lines = """
     No definite shortfalls.
     """
-  expect_moves(three_rooms, log, lines.lines())
+  expect_moves(five_carers, log, lines.lines())
 }
 
-test "--moves on a day with nothing wrong still exits with 0" with scenarios {
-  expect_moves(sample.register_text, good_log, ["No definite shortfalls."], exit_code: 0)
+test "--moves on a day with nothing wrong still exits with 0" {
+  expect_moves(usual_register(), good_log, ["No definite shortfalls."], exit_code: 0)
 }
 
-test "--moves counts a shared carer's minutes once, and each room's shortfall in full"
-    with scenarios {
+test "--moves counts a shared carer's minutes once, and each room's shortfall in full" {
   log = """
     date: 2027-01-07
     00:00 arrive Preschool: Selvi
@@ -969,30 +926,16 @@ test "--moves counts a shared carer's minutes once, and each room's shortfall in
     Toddlers, 00:00-20:00: too few spare carers
     Minutes covered by these moves: 1,200 of 2,400
     """
-  expect_moves(three_rooms, log, lines.lines())
+  expect_moves(five_carers, log, lines.lines())
 }
 
-test "--moves with --at is refused, and the message names both" with scenarios {
-  with_tool(() => {
-    for options in ["--moves --at 07:20", "--at 07:20 --moves"] {
-      result = run_command("creche good {options}")
-      expect result.exit_code == 2 and result.stdout.is_empty()
-      expect result.stderr.contains("--moves can't be used with --at")
-    }
-  })
+test "--moves with --at is refused, and the message names both" {
+  for options in ["--moves --at 07:20", "--at 07:20 --moves"] {
+    result = run_on(usual_register(), good_log, options)
+    expect result.exit_code == 2 and result.stdout.is_empty()
+    expect result.stderr.contains("--moves can't be used with --at")
+  }
 }
-
-const slipless_register = """
-  rooms: Babies, Toddlers
-  ratio under 12 months: 3 per carer
-  ratio under 3 years: 5 per carer
-  ratio under 6 years: 8 per carer
-  carers: Malar, Devi, Rani
-  child born 2026-06-14: Kavin, Kayal
-  child born 2026-04-02: Nila, Amal
-  child born 2025-03-09: Ravi, Sita
-  child born 2022-08-30: Tharushi
-  """
 
 // Malar is alone with them all day, which is a definite shortfall.
 const four_babies = """
@@ -1002,17 +945,11 @@ const four_babies = """
   16:00 leave: Malar
   """
 
-fn run_on(creche: Str, log: Str, options: Str = "") -> CommandResult {
-  write_file("register.txt", creche)
-  write_file("log.txt", log)
-  run_command("register.txt log.txt {options}")
-}
-
 const stray_hash = "a name or an entry can't have a # in it. "
   + "To start a comment, put # first on its line, or leave a space on each side of it"
 
-test "a # in a name is refused in either file, and doesn't hide the names after it" with scenarios {
-  twins = slipless_register.replace("Kavin, Kayal", "Twin #1, Twin #2")
+test "a # in a name is refused in either file, and doesn't hide the names after it" {
+  twins = usual_register().replace("Kavin, Kayal", "Twin #1, Twin #2")
   twins_log = """
     date: 2027-01-07
     07:00 arrive Babies: Malar, Twin #1, Twin #2, Nila, Amal
@@ -1025,10 +962,8 @@ test "a # in a name is refused in either file, and doesn't hide the names after 
     16:00 pickup: Kavin, Kayal, Nila
     16:00 leave: Malar
     """
-  with_tool(() => {
-    expect run_on(twins, twins_log) == refusal("register.txt:6: {stray_hash}\n")
-    expect run_on(slipless_register, log) == refusal("log.txt:2: {stray_hash}\n")
-  })
+  expect run_on(twins, twins_log) == refusal("register.txt:6: {stray_hash}\n")
+  expect run_on(usual_register(), log) == refusal("log.txt:2: {stray_hash}\n")
 }
 
 // What may be typed beside a #, and how it looks.
@@ -1049,76 +984,67 @@ test "a # anywhere in either file is a comment if it's first or alone, and is ot
   column_choice: u8,
   left: Padding,
   right: Padding,
-) with scenarios {
-  good = (if is_register { slipless_register } else { four_babies }).lines()
+) {
+  original: Text = if is_register { usual_register() } else { four_babies }
+  good = original.lines()
   at = Int(line_choice) % good.size
   column = each(0, Int(column_choice) % good[at].size, good[at].size)
   (start, end) = (good[at][..column], good[at][column..])
   typed = "{start}{left.typed}#{right.typed}{end}"
   shown = "{start}{left.shown}#{right.shown}{end}"
   is_comment = shown.trim().starts_with("#") or " {shown} ".contains(" # ")
-  with_tool(() => {
-    results = [typed[..], typed.cut('#').0].map(line => {
-      text = (good[..at] + [line] + good[at + 1..]).join("\n")
-      if is_register { run_on(text, four_babies) } else { run_on(slipless_register, text) }
-    })
-
-    file = if is_register { "register.txt" } else { "log.txt" }
-    expect results[0]
-      == if is_comment { results[1] } else { refusal("{file}:{at + 1}: {stray_hash}\n") }
+  results = [typed[..], typed.cut('#').0].map(line => {
+    text = (good[..at] + [line] + good[at + 1..]).join("\n")
+    if is_register { run_on(text, four_babies) } else { run_on(usual_register(), text) }
   })
+
+  file = if is_register { "register.txt" } else { "log.txt" }
+  expect results[0]
+    == if is_comment { results[1] } else { refusal("{file}:{at + 1}: {stray_hash}\n") }
 }
 
-test "12 years typed for 12 months is refused, as stricter than the ratios for younger children"
-    with scenarios {
-  with_tool(() => {
-    expect run_on(slipless_register.replace("12 months", "12 years"), four_babies) == refusal(
-      "register.txt:2: this ratio is stricter than the one for younger children on line 3: "
-        + "is an age or a ratio wrong?\n"
-    )
-  })
+test "12 years typed for 12 months is refused, as stricter than the ratios for younger children" {
+  expect run_on(usual_register().replace("12 months", "12 years"), four_babies) == refusal(
+    "register.txt:2: this ratio is stricter than the one for younger children on line 3: "
+      + "is an age or a ratio wrong?\n"
+  )
 }
 
-test "a name that reads as two people, or two that read as one, is refused" with scenarios {
-  with_tool(() => {
-    expect run_on(
-      slipless_register.replace("Malar", "Perera, M."),
-      four_babies.replace("Malar", "Perera, M."),
+test "a name that reads as two people, or two that read as one, is refused" {
+  expect run_on(
+    usual_register().replace("Malar", "Perera, M."),
+    four_babies.replace("Malar", "Perera, M."),
+  )
+    == refusal(
+      "register.txt:5: \"M.\" is only initials: commas separate names, "
+        + "so write a name without one, as in M. Perera\n"
     )
-      == refusal(
-        "register.txt:5: \"M.\" is only initials: commas separate names, "
-          + "so write a name without one, as in M. Perera\n"
-      )
 
-    expect run_on(
-      slipless_register.replace("Kavin, Kayal", "Kavin and Kayal"),
-      four_babies.replace("Kavin, Kayal", "Kavin and Kayal"),
+  expect run_on(
+    usual_register().replace("Kavin, Kayal", "Kavin and Kayal"),
+    four_babies.replace("Kavin, Kayal", "Kavin and Kayal"),
+  )
+    == refusal(
+      "register.txt:6: \"Kavin and Kayal\" would count as one person: commas separate names, "
+        + "so leave out \"and\" or \"&\"\n"
     )
-      == refusal(
-        "register.txt:6: \"Kavin and Kayal\" would count as one person: commas separate names, "
-          + "so leave out \"and\" or \"&\"\n"
-      )
-  })
 }
 
-test "a rule that's typed at the end of the carers' line is refused, and not taken as a name"
-    with scenarios {
-  creche = slipless_register.replace("Rani", "Rani, mixed ages: strictest")
+test "a rule that's typed at the end of the carers' line is refused, and not taken as a name" {
+  creche = usual_register(carers: "Malar, Devi, Rani, mixed ages: strictest")
   log = """
     date: 2027-01-07
     07:00 arrive Babies: Malar, Kavin, Ravi, Sita, Tharushi
     16:00 pickup: Kavin, Ravi, Sita, Tharushi
     16:00 leave: Malar
     """
-  with_tool(() => {
-    expect run_on(creche, log) == refusal(
-      "register.txt:5: a name can't have a colon in it: "
-        + "does \"mixed ages: strictest\" need a line of its own?\n"
-    )
-  })
+  expect run_on(creche, log) == refusal(
+    "register.txt:5: a name can't have a colon in it: "
+      + "does \"mixed ages: strictest\" need a line of its own?\n"
+  )
 }
 
-test "comments, equal ratios, and names that only look like slips are fine" with scenarios {
+test "comments, equal ratios, and names such as M. Perera and Anand are fine" {
   creche = """
       #Division #2
     rooms: Babies, A, Nap and Play
@@ -1138,50 +1064,47 @@ test "comments, equal ratios, and names that only look like slips are fine" with
     16:00 leave: M. Perera
     #17:00 leave: Devi
     """
-  with_tool(() => {
-    expect run_on(creche, log) == CommandResult {
-      exit_code: 1,
-      stdout: """
-        Carers and children on 2027-01-07
-        1 definite shortfall, 0 possible shortfalls
-        0 missing pickups, 0 other missing records
+  expect run_on(creche, log) == CommandResult {
+    exit_code: 1,
+    stdout: """
+      Carers and children on 2027-01-07
+      1 definite shortfall, 0 possible shortfalls
+      0 missing pickups, 0 other missing records
 
-        SHORTFALLS
+      SHORTFALLS
 
-        Babies, 07:00-16:00 (540 minutes): definite shortfall
-          Began when: Kavin, Kayal, Nila, Anand arrived (line 2)
-          when         children  carers  needed  spare in another room
-          07:00-16:00  4         1       2       nobody
+      Babies, 07:00-16:00 (540 minutes): definite shortfall
+        Began when: Kavin, Kayal, Nila, Anand arrived (line 2)
+        when         children  carers  needed  spare in another room
+        07:00-16:00  4         1       2       nobody
 
-        ROOM BY ROOM
+      ROOM BY ROOM
 
-        Babies
-          from   children  carers  needed  short?  what changed
-          07:00  4         1       2       YES     M. Perera, Kavin, Kayal, Nila, Anand arrived (line 2)
-          16:00  0         0       0               M. Perera went off duty (line 4)
-                                                   Kavin, Kayal, Nila, Anand picked up (line 3)
+      Babies
+        from   children  carers  needed  short?  what changed
+        07:00  4         1       2       YES     M. Perera, Kavin, Kayal, Nila, Anand arrived (line 2)
+        16:00  0         0       0               M. Perera went off duty (line 4)
+                                                 Kavin, Kayal, Nila, Anand picked up (line 3)
 
-        A: nobody was recorded here.
+      A: nobody was recorded here.
 
-        Nap and Play: nobody was recorded here.
+      Nap and Play: nobody was recorded here.
 
-        """,
-    }
-  })
+      """,
+  }
 }
 
-test "--moves doesn't blame a missing record on too few carers" with scenarios {
+test "--moves doesn't blame a missing record on too few carers" {
   lines = """
     Babies, 07:00-07:01: Devi from Toddlers
     Babies, 07:01-16:00: can't tell (records missing or times uncertain)
     Minutes covered by these moves: 1 of 540
     Minutes that the log can't settle: 539
     """
-  expect_moves(slipless_register, "{four_babies}\n07:00 arrive Toddlers: Devi", lines.lines())
+  expect_moves(usual_register(), "{four_babies}\n07:00 arrive Toddlers: Devi", lines.lines())
 }
 
-test "--moves counts the unsettled minutes for each room, even if they hang on one carer"
-    with scenarios {
+test "--moves counts the unsettled minutes for each room, even if they hang on one carer" {
   log = """
     date: 2027-01-07
     00:00-20:00 arrive Preschool: Selvi
@@ -1196,10 +1119,10 @@ test "--moves counts the unsettled minutes for each room, even if they hang on o
     Minutes covered by these moves: 0 of 2,400
     Minutes that the log can't settle: 2,400
     """
-  expect_moves(three_rooms, log, lines.lines())
+  expect_moves(five_carers, log, lines.lines())
 }
 
-test "--moves says too few only where even the best case has too few" with scenarios {
+test "--moves says too few only where even the best case has too few" {
   log = """
     date: 2027-01-07
     07:00 arrive Babies: Malar, Kavin, Kayal, Nila, Amal
@@ -1225,20 +1148,16 @@ test "--moves says too few only where even the best case has too few" with scena
     Minutes covered by these moves: 120 of 300
     Minutes that the log can't settle: 79
     """
-  expect_moves(slipless_register, log, lines.lines())
+  expect_moves(usual_register(), log, lines.lines())
 }
 
 const example_register: [u8] = embed "../example/register.txt"
 const example_day: [u8] = embed "../example/day.txt"
 const example_report: [u8] = embed "../example/report.txt"
 
-test "the example gives the report that's kept beside it" with scenarios {
-  with_tool(() => {
-    write_file("register", example_register)
-    write_file("day", example_day)
-    expect run_command("register day")
-      == CommandResult { exit_code: 1, stdout: example_report.utf8_lossy() }
-  })
+test "the example gives the report that's kept beside it" {
+  expect run_on(example_register, example_day)
+    == CommandResult { exit_code: 1, stdout: example_report.utf8_lossy() }
 }
 
 // Changes one byte of the example, or cuts it short there.
@@ -1246,17 +1165,17 @@ test "a damaged file gets a report or a refusal, and never both" (
   is_register: Bool,
   position: u16,
   new_byte: u8?,
-) with scenarios {
+) {
   var damaged = copy if is_register { example_register } else { example_day }
   at = Int(position) % damaged.size
   if new_byte is some(byte) { damaged[at] = byte } else { damaged.truncate(at) }
-  with_tool(() => {
-    write_file("register", example_register)
-    write_file("day", example_day)
-    write_file(if is_register { "register" } else { "day" }, damaged)
-    result = run_command("register day")
-    is_refused = result.exit_code == 2
-    expect result.exit_code <= 2
-    expect result.stdout.is_empty() == is_refused and result.stderr.is_empty() != is_refused
-  })
+  result = if is_register {
+    run_on(damaged, example_day)
+  } else {
+    run_on(example_register, damaged)
+  }
+
+  is_refused = result.exit_code == 2
+  expect result.exit_code <= 2
+  expect result.stdout.is_empty() == is_refused and result.stderr.is_empty() != is_refused
 }
