@@ -192,6 +192,68 @@ test "--moves on a day with nothing wrong still exits with 0" {
   expect_moves(usual_register(), good_log, ["No definite shortfalls."], exit_code: 0)
 }
 
+test "--moves gives a carer to the earlier shortfall, though both have her as spare" {
+  creche = usual_register(rooms: "Babies, Toddlers, Preschool")
+  log = """
+    date: 2027-01-07
+    07:00 arrive Preschool: Rani
+    08:00 arrive Toddlers: Ravi
+    08:10 arrive Babies: Kavin
+    08:20 arrive Toddlers: Devi
+    08:30 arrive Babies: Malar
+    16:00 pickup: Kavin, Ravi
+    16:00 leave: Malar, Devi, Rani
+    """
+  stdout = """
+    Carers and children on 2027-01-07
+    2 definite shortfalls, 0 possible shortfalls
+    0 missing pickups, 0 other missing records
+
+    SHORTFALLS
+
+    Toddlers, 08:00-08:20 (20 minutes): definite shortfall
+      Began when: Ravi arrived (line 3)
+      when         children  carers  needed  spare in another room
+      08:00-08:10  1         0       1       Preschool: Rani
+      08:10-08:20  1         0       1       Preschool: Rani (may also be needed in Babies)
+
+    Babies, 08:10-08:30 (20 minutes): definite shortfall
+      Began when: Kavin arrived (line 4)
+      when         children  carers  needed  spare in another room
+      08:10-08:20  1         0       1       Preschool: Rani (may also be needed in Toddlers)
+      08:20-08:30  1         0       1       Preschool: Rani
+
+    MOVES THAT WOULD HAVE HELPED
+      Toddlers, 08:00-08:20: Rani from Preschool
+      Babies, 08:10-08:20: too few spare carers
+      Babies, 08:20-08:30: Rani from Preschool
+      Minutes covered by these moves: 30 of 40
+
+    ROOM BY ROOM
+
+    Babies
+      from   children  carers  needed  short?  what changed
+      08:10  1         0       1       YES     Kavin arrived (line 4)
+      08:30  1         1       1               Malar arrived (line 6)
+      16:00  0         0       0               Malar went off duty (line 8)
+                                               Kavin picked up (line 7)
+
+    Toddlers
+      from   children  carers  needed  short?  what changed
+      08:00  1         0       1       YES     Ravi arrived (line 3)
+      08:20  1         1       1               Devi arrived (line 5)
+      16:00  0         0       0               Devi went off duty (line 8)
+                                               Ravi picked up (line 7)
+
+    Preschool
+      from   children  carers  needed  short?  what changed
+      07:00  0         1       0               Rani arrived (line 2)
+      16:00  0         0       0               Rani went off duty (line 8)
+
+    """
+  expect run_on(creche, log, "--moves") == CommandResult { exit_code: 1, stdout }
+}
+
 test "--moves counts a shared carer's minutes once, and each room's shortfall in full" {
   log = """
     date: 2027-01-07
