@@ -1,5 +1,5 @@
 import ./acting { Actor, act_out, room_names, time_text }
-import ./sample { day_of }
+import ./sample { day_of, log_problems }
 
 // Those who may not be there have a question mark.
 fn names_in(rebuilt: Day, room: Room, at: Str) -> Text {
@@ -7,14 +7,6 @@ fn names_in(rebuilt: Day, room: Room, at: Str) -> Text {
   rebuilt.occupants(room, minute)
     .map(one => rebuilt.people[one.person].name + if one.is_certain { "" } else { "?" })
     .join(" ")
-}
-
-fn problems_in(entries: Str) -> List<Text> {
-  _ = day_of(entries) catch e {
-    return e.all.map(problem => "{problem.line else 0}: {problem.message}")
-  }
-
-  []
 }
 
 test "lines may be typed in any order of time" {
@@ -41,7 +33,7 @@ test "entries in one minute keep their order" {
 }
 
 test "every line that can't be read is reported" {
-  expect problems_in("""
+  expect log_problems("""
     7am arrive Babies: Kavin
     07:00 arrive Babies Kavin
     07:00 came Babies: Kavin
@@ -86,11 +78,11 @@ test "each verb is read only for those whom it suits, and with a room only if it
 }
 
 test "a time with nothing after it is refused" {
-  expect problems_in("07:00") == ["1: a colon is missing"]
+  expect log_problems("07:00") == ["1: a colon is missing"]
 }
 
 test "each person's first contradiction is reported" {
-  expect problems_in("""
+  expect log_problems("""
     07:00 arrive Babies: Kavin, Nila, Amal, Ravi, Ravi
     1:30 pickup: Kavin
     09:00 seen Garden: Nila
@@ -150,13 +142,13 @@ test "names that look the same are one person or one room, in both files" (
 }
 
 test "a log whose lines end with a lone CR cites the line that's wrong" {
-  expect problems_in("07:00 arrive Babies: Kavin\r\r08:00 pickup: Kevin")
+  expect log_problems("07:00 arrive Babies: Kavin\r\r08:00 pickup: Kevin")
     == ["3: the register has nobody called Kevin"]
 }
 
 test "a refusal doesn't put someone who is on a break in a room" {
   on_a_break = "07:00 arrive Babies: Malar\n10:00 break: Malar"
-  expect problems_in("{on_a_break}\n11:00 {each("seen Garden", "move Babies")}: Malar")
+  expect log_problems("{on_a_break}\n11:00 {each("seen Garden", "move Babies")}: Malar")
     == ["3: the log has Malar out of Babies at 11:00: is a return missing?"]
 }
 
@@ -183,7 +175,7 @@ test "a refusal says where the log really has someone" (
         :inside(_) => "{name}'s room is already {room} at {when}:"
       }
 
-      problems = problems_in("{when} {words}: {name}\n{acted.log.cut('\n').1 else ""}")
+      problems = log_problems("{when} {words}: {name}\n{acted.log.cut('\n').1 else ""}")
       expect problems.size == 1 and problems[0].starts_with("1: {expected}")
     }
   }
@@ -217,7 +209,7 @@ test "just the entries before opening time are refused, each by its line" (
 }
 
 test "a range that's badly written is refused by its line" {
-  expect problems_in("""
+  expect log_problems("""
     07:45-07:00 arrive Babies: Kavin
     07:00-7.00 arrive Babies: Kavin
     07:00- 07:45 arrive Babies: Kavin
@@ -239,7 +231,7 @@ test "a range that's badly written is refused by its line" {
 
 test "move, seen and gone take no range" {
   (verb, room) = each(("move", "Garden"), ("seen", "Babies"), ("gone", ""))
-  expect problems_in("07:00 arrive Babies: Kavin\n08:00-08:01 {verb} {room}: Kavin")
+  expect log_problems("07:00 arrive Babies: Kavin\n08:00-08:01 {verb} {room}: Kavin")
     == ["2: {verb} needs an exact time, not a range"]
 }
 
@@ -251,7 +243,7 @@ test "two entries overlap just if a range shares more than an end minute, in eit
   pickup = clock.between(start, end).text()
   lines = ["{arrival} arrive Babies: Kavin", "{pickup} pickup: Kavin"]
   first = each(0, 1)
-  problems = problems_in("{lines[first]}\n{lines[1 - first]}").join("\n")
+  problems = log_problems("{lines[first]}\n{lines[1 - first]}").join("\n")
 
   is_overlap = start < until and from < end
   expect problems.contains("overlap") == is_overlap

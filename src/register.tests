@@ -1,4 +1,5 @@
 import random
+import ./sample { register_problems }
 
 const text = """
   Rooms: Babies, Big  Room   # Case and spacing don't matter.
@@ -11,14 +12,6 @@ const text = """
 fn role_of(name: Str, date: Str) -> ratios.Role {
   register = parse(text)
   register.role_on(register.members[register.find_member(name)], typed.date(date))
-}
-
-fn problems_in(lines: Str) -> List<Text> {
-  _ = parse(lines) catch e {
-    return e.all.map(problem => "{problem.line else 0}: {problem.message}")
-  }
-
-  []
 }
 
 test "names are found whatever their case, and kept as they were typed" {
@@ -69,7 +62,7 @@ test "a child who fits no band is refused" {
 }
 
 test "every bad line is reported" {
-  expect problems_in("""
+  expect register_problems("""
     rooms: A, a
     carers: Malar,
     carer: Devi
@@ -119,11 +112,11 @@ test "just the ratios that are stricter than one for a younger age are refused, 
     }
   }
 
-  expect problems_in(lines).map(problem => "{problem.cut_text(" than ").0}") == expected
+  expect register_problems(lines).map(problem => "{problem.cut_text(" than ").0}") == expected
 }
 
 test "a stricter ratio is reported in its place among the other bad lines" {
-  expect problems_in(
+  expect register_problems(
     "Rani\nratio under 3 years: 3 per carer\nDevi\nratio under 1 year: 4 per carer"
   )
     == [
@@ -136,7 +129,7 @@ test "a stricter ratio is reported in its place among the other bad lines" {
 test "the rule for mixed ages is shares, unless one line says otherwise" {
   expect parse(text).rule.mixed_ages == :shares
   expect parse("Mixed ages: Strictest").rule.mixed_ages == :strictest
-  expect problems_in("mixed ages: oldest\nmixed ages: shares")
+  expect register_problems("mixed ages: oldest\nmixed ages: shares")
     == ["1: mixed ages is either shares or strictest", "2: there's already a rule for mixed ages"]
 }
 
@@ -160,8 +153,8 @@ test "a longest feeding visit that can't be understood is refused, and so is a s
   )
   good = "longest feeding visit: 45 minutes"
   second = "2: there's already a longest feeding visit"
-  expect problems_in("{good}\n{good}") == [second]
-  expect problems_in("longest feeding visit: {value}\n{good}")
+  expect register_problems("{good}\n{good}") == [second]
+  expect register_problems("longest feeding visit: {value}\n{good}")
     == ["1: expected a length such as 45 minutes, with a whole number from 1 up", second]
 }
 
@@ -173,13 +166,13 @@ test "the opening time is written as in the log" {
 test "an opening time that can't be understood is refused, and so is a second one" {
   value = each("6", "6am", "24:00", "06:00-18:00", "")
   second = "2: there's already an opening time"
-  expect problems_in("opens: 06:00\nopens: 06:00") == [second]
-  expect problems_in("opens: {value}\nopens: 06:00")
+  expect register_problems("opens: 06:00\nopens: 06:00") == [second]
+  expect register_problems("opens: {value}\nopens: 06:00")
     == ["1: \"{value}\" isn't a time such as 07:30 or 14:05", second]
 }
 
 test "a zero-width space doesn't make a second Malar" {
-  expect problems_in("carers: Malar, Malar\u{200b}").size == 1
+  expect register_problems("carers: Malar, Malar\u{200b}").size == 1
 }
 
 test "a Sinhala name is found with or without its joiner" {
@@ -216,9 +209,9 @@ test "a person's name is refused just if it's only initials or joins two, and a 
 ) {
   words = [first] + others.first_items(each(0..4))
   name = words.map(word => word.typed).join(each(" ", " \u{a0}"))
-  expect problems_in("rooms: Babies, {name}").is_empty()
+  expect register_problems("rooms: Babies, {name}").is_empty()
 
-  problems = problems_in("{each("carers", "child born 2026-01-31")}: Malar, {name}, Devi")
+  problems = register_problems("{each("carers", "child born 2026-01-31")}: Malar, {name}, Devi")
   if words.all(word => word.is_initials) or words.any(word => word.is_joining) {
     expect problems.size == 1 and problems[0].contains("commas separate names")
   } else {
@@ -238,7 +231,7 @@ const line_of_each_kind: List<Text> = [
 
 test "any line that's run on to the end of any other is refused" {
   (first, second) = (each(line_of_each_kind), each(line_of_each_kind))
-  problems = problems_in(first + each(", ", " ", "; ", "") + second)
+  problems = register_problems(first + each(", ", " ", "; ", "") + second)
   expect problems.size == 1
   if first.cut(':').0 is "rooms" | "carers" | "child born 2026-01-31" {
     expect problems[0].contains("colon")

@@ -14,6 +14,18 @@ pub const register_text = """
   """
 
 // The date goes last, so that the entries' lines are numbered from 1.
-pub fn day_of(entries: Str) -> Day {
-  logbook.rebuild(register.parse(register_text), "{entries}\ndate: 2027-01-07")
+pub fn day_of(entries: Str, creche: Str = register_text) -> Day {
+  logbook.rebuild(register.parse(creche), "{entries}\ndate: 2027-01-07")
+}
+
+pub fn log_problems(entries: Str) -> List<Text> { problems_in(entries, register_text) }
+pub fn register_problems(creche: Str) -> List<Text> { problems_in("", creche) }
+
+// Gives each reason for refusing the day with its line, as in "2: a name is missing".
+fn problems_in(entries: Str, creche: Str) -> List<Text> {
+  _ = day_of(entries, creche) catch e {
+    return e.all.map(problem => "{problem.line else 0}: {problem.message}")
+  }
+
+  []
 }
