@@ -53,8 +53,17 @@ pub fn Act.typed_time(self) -> Text {
 // The longest feeding visit, in minutes. In this range a day has visits on both sides of it.
 pub type Limit = Int where 1 <= it <= 20
 
+// All that decides a day: its luck, how the supervisor types it up, and the register's rules.
+pub data Setup {
+  seed: Int,
+  is_careless: Bool = false,  // some records are left out
+  is_rushed: Bool = false,    // some times are typed as ranges
+  is_strict: Bool = false,    // the strictest ratio in a room goes for all its children
+  limit: Limit? = none,
+}
+
 // `acts` has a list for each actor, in the order that they happened.
-pub data Acted { log: Text, acts: List<List<Act>>, limit: Limit? }
+pub data Acted { setup: Setup, log: Text, acts: List<List<Act>> }
 
 // Whether the two would read as one feeding visit that could be over the limit.
 pub fn is_long_visit(start: Act, end: Act, limit: Limit?) -> Bool {
@@ -177,12 +186,8 @@ fn blur_times(edit rng: random.Rng, edit acts: List<Act>, limit: Limit?) {
   }
 }
 
-pub fn act_out(
-  seed: Int,
-  is_careless: Bool,
-  limit: Limit? = none,
-  is_rushed: Bool = false,
-) -> Acted {
+pub fn act_out(setup: Setup) -> Acted {
+  Setup { seed, is_careless, is_rushed, limit, .. } = setup
   var rng = random.new(seed), acts = List<List<Act>>(), typing_order = List<(Actor, Text)>()
   for actor in Actor.all {
     acts.push(acts_of(edit rng, actor, is_careless))
@@ -204,7 +209,7 @@ pub fn act_out(
     log.add("{when} {act.words}: {actor.label}\n")
   }
 
-  Acted { log, acts, limit }
+  Acted { setup, log, acts }
 }
 
 // Who was really in the room.
@@ -218,7 +223,7 @@ pub fn Acted.actors_in(self, room: Str, minute: Int) -> List<Actor> {
 pub fn Acted.is_in_doubt_after(self, actor: Actor, at: Int) -> Bool {
   acts = @acts[Int(actor)][..]
   next = acts.get(at + 1) else return false
-  not next.is_recorded or is_long_visit(acts[at], next, @limit)
+  not next.is_recorded or is_long_visit(acts[at], next, @setup.limit)
 }
 
 // Whether the actor is within a range in which they enter the room or leave it.
@@ -243,7 +248,7 @@ pub fn Acted.known(self, actor: Actor, room: Str, minute: Int) -> Known {
 }
 
 test "the days have `gone`, one actor's entries in the same minute, and lines out of order" {
-  days = List.filled_by(5, seed => act_out(seed, true))
+  days = List.filled_by(5, seed => act_out(Setup { seed, is_careless: true }))
   expect days.any(acted => acted.log.contains(" gone: "))
   typed = days.flat_map(acted => acted.acts).map(acts => acts.filter(act => act.is_recorded))
   expect typed.any(acts => acts.chunks_by(act => act.minute).any(same => same.size > 1))
@@ -251,7 +256,8 @@ test "the days have `gone`, one actor's entries in the same minute, and lines ou
 }
 
 test "with a limit, the days have two visits that read as one, and visits that are really long" {
-  lives = List.filled_by(20, seed => act_out(seed, true, 5)).flat_map(acted => acted.acts)
+  days = List.filled_by(20, seed => act_out(Setup { seed, is_careless: true, limit: 5 }))
+  lives = days.flat_map(acted => acted.acts)
   expect lives.any(acts => {
     acts
       .split_where(act => act.is_recorded)
@@ -264,7 +270,8 @@ test "with a limit, the days have two visits that read as one, and visits that a
 }
 
 test "rushed days have a range on each verb that takes one, and ranges that share an end minute" {
-  lives = List.filled_by(10, seed => act_out(seed, true, 5, true)).flat_map(acted => acted.acts)
+  setups = List.filled_by(10, seed => Setup { seed, is_careless: true, is_rushed: true, limit: 5 })
+  lives = setups.flat_map(setup => act_out(setup).acts)
   ranges = lives.flat_map(acts => acts.filter(act => act.is_range()))
   expect Set.of(ranges.map(act => "{act.words.cut(' ').0}")).size == 7
   expect lives.any(acts => acts.chunks(2).any(two => {

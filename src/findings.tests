@@ -1,16 +1,16 @@
 // Holds the printed report to what really happened on an acted-out day. The model below shares no
 // code with the program.
-import ./acting { Act, Acted, Actor, Known, Limit, act_out, last_minute, room_names, time_text }
+import ./acting { Act, Acted, Actor, Known, Setup, act_out, last_minute, room_names, time_text }
 import ./logbook
 import ./register
 import ./report
 import ./sample
 
-fn is_short(present: [Actor], carers_taken: Int, is_strict: Bool) -> Bool {
+fn is_short(setup: Setup, present: [Actor], carers_taken: Int) -> Bool {
   carers = present.count(actor => actor.per_carer == 0) - carers_taken
   babies = present.count(actor => actor.per_carer == 2)
   toddlers = present.count(actor => actor.per_carer == 3)
-  if is_strict and babies > 0 {
+  if setup.is_strict and babies > 0 {
     babies + toddlers > 2 * carers
   } else {
     3 * babies + 2 * toddlers > 6 * carers
@@ -22,7 +22,7 @@ fn minute_of(text: Str) -> Int {
 }
 
 // Checks a cell such as "Toddlers: any 1 of Malar, Devi; Garden: Rani".
-fn check_offers(acted: Acted, cell: Str, minute: Int, is_strict: Bool) {
+fn check_offers(acted: Acted, cell: Str, minute: Int) {
   if cell.starts_with("nobody") { return }
   for offer in cell.cut('(').0.split(';') {
     (room, some(rest)) = offer.trim().cut(':') else panic("an offer names its room")
@@ -31,26 +31,24 @@ fn check_offers(acted: Acted, cell: Str, minute: Int, is_strict: Bool) {
     count = if words[0] == "any" { words[1].to_int() else panic("a count") } else { names.size }
     present = acted.actors_in(room, minute)
     expect names.all(name => present.any(actor => actor.label == name and actor.per_carer == 0))
-    expect not is_short(present, count, is_strict)
+    expect not is_short(acted.setup, present, count)
   }
 }
 
-fn rebuilt(acted: Acted, is_strict: Bool) -> Day {
-  rule = if is_strict { "strictest" } else { "shares" }
-  limit = acted.limit.map(minutes => "longest feeding visit: {minutes} minutes") else ""
+fn rebuilt(acted: Acted) -> Day {
+  rule = if acted.setup.is_strict { "strictest" } else { "shares" }
+  limit = acted.setup.limit.map(minutes => "longest feeding visit: {minutes} minutes") else ""
   logbook.rebuild(register.parse("{sample.register_text}\nmixed ages: {rule}\n{limit}"), acted.log)
 }
 
-test "the report agrees with what really happened" (
-  seed: Int,
-  is_careless: Bool,
-  is_strict: Bool,
-  limit: Limit?,
-  is_rushed: Bool,
-) {
-  acted = act_out(seed, is_careless, limit, is_rushed)
-  today = rebuilt(acted, is_strict)
-  text = report.whole_day(today, of(today))
+fn report_on(acted: Acted, shows_moves: Bool = false) -> Text {
+  today = rebuilt(acted)
+  report.whole_day(today, of(today), shows_moves)
+}
+
+test "the report agrees with what really happened" (setup: Setup) {
+  acted = act_out(setup)
+  text = report_on(acted)
 
   flagged = text.lines()
     .filter(line => line.contains("): no pickup recorded"))
@@ -69,18 +67,18 @@ test "the report agrees with what really happened" (
     if not lines[0].ends_with(" shortfall") { continue }
     room = lines[0].cut(',').0
     is_definite = lines[0].ends_with("definite shortfall")
-    expect is_definite or is_careless or is_rushed or text.contains(" is longer than ")
+    expect is_definite or setup.is_careless or setup.is_rushed or text.contains(" is longer than ")
     expect lines[1].contains(" when: ")
 
     for row in lines.map(line => line.trim()).filter(line => line[0].is_digit()) {
       cell = (row.split_text("  ").last() else panic("a row has cells")).trim()
       for minute in minute_of(row)..min(minute_of(row[6..]), last_minute + 2) {
         expect listed.add(("{room}", minute))
-        if is_definite { expect is_short(acted.actors_in(room, minute), 0, is_strict) }
-        check_offers(acted, cell, minute, is_strict)
+        if is_definite { expect is_short(setup, acted.actors_in(room, minute), 0) }
+        check_offers(acted, cell, minute)
         if cell == "nobody" {
           expect room_names.all(
-            other => other == room or is_short(acted.actors_in(other, minute), 1, is_strict)
+            other => other == room or is_short(setup, acted.actors_in(other, minute), 1)
           )
         }
       }
@@ -89,7 +87,7 @@ test "the report agrees with what really happened" (
 
   for room in room_names {
     for minute in 0..=last_minute {
-      if is_short(acted.actors_in(room, minute), 0, is_strict) { expect listed.has((room, minute)) }
+      if is_short(setup, acted.actors_in(room, minute), 0) { expect listed.has((room, minute)) }
     }
   }
 }
@@ -97,7 +95,9 @@ test "the report agrees with what really happened" (
 fn entry_text(act: Act) -> Text { "{act.typed_time()} (line {act.line})" }
 
 fn missing_text(acted: Acted, last: Act, left_out: [Act], next: Act?) -> Text {
-  if next is some(end) and acted.limit is some(limit) and acting.is_long_visit(last, end, limit) {
+  if next is some(end)
+      and acted.setup.limit is some(limit)
+      and acting.is_long_visit(last, end, limit) {
     verb = if end.earliest <= last.latest + limit { "may be" } else { "is" }
     return "feeding visit from {entry_text(last)} to {entry_text(end)} {verb} longer than "
       + "{limit.with_noun("minute")}. Records may be missing."
@@ -139,14 +139,10 @@ table record_name(words: Str) -> Str {
 }
 
 test "the missing records are just those that were left out, and the visits that are too long" (
-  seed: Int,
-  is_careless: Bool,
-  limit: Limit?,
-  is_rushed: Bool,
+  setup: Setup,
 ) {
-  acted = act_out(seed, is_careless, limit, is_rushed)
-  today = rebuilt(acted, false)
-  text = report.whole_day(today, of(today))
+  acted = act_out(setup)
+  text = report_on(acted)
   pickups = missing_section(acted, "MISSING PICKUPS", true)
   others = missing_section(acted, "OTHER MISSING RECORDS", false)
   pickup_count = pickups.count("): ").with_noun("missing pickup")
@@ -156,13 +152,13 @@ test "the missing records are just those that were left out, and the visits that
 }
 
 // What's known of one room in one minute. Those in `certain` are in `possible` too.
-data View { certain: List<Actor>, possible: List<Actor>, is_strict: Bool }
+data View { certain: List<Actor>, possible: List<Actor>, setup: Setup }
 
-fn view_of(acted: Acted, room: Str, minute: Int, is_strict: Bool) -> View {
+fn view_of(acted: Acted, room: Str, minute: Int) -> View {
   View {
     certain: Actor.all.filter(actor => acted.known(actor, room, minute) is :there),
     possible: Actor.all.filter(actor => acted.known(actor, room, minute) is not :absent),
-    is_strict,
+    setup: acted.setup,
   }
 }
 
@@ -171,7 +167,7 @@ fn carers_in(present: [Actor]) -> Int { present.count(actor => actor.is_carer())
 // Sends in carers until there are enough.
 fn View.needed(self, present: [Actor]) -> Int {
   var carers = 0
-  while is_short(present, carers_in(present) - carers, @is_strict) { carers += 1 }
+  while is_short(@setup, present, carers_in(present) - carers) { carers += 1 }
   carers
 }
 
@@ -193,22 +189,16 @@ fn View.names(self, wants_carers: Bool) -> Text {
   if names.is_empty() { "none" } else { names.join(", ") }
 }
 
-test "--at names those who were there, and only those who may have been" (
-  seed: Int,
-  is_careless: Bool,
-  is_strict: Bool,
-  limit: Limit?,
-  is_rushed: Bool,
-) {
-  acted = act_out(seed, is_careless, limit, is_rushed)
-  today = rebuilt(acted, is_strict)
+test "--at names those who were there, and only those who may have been" (setup: Setup) {
+  acted = act_out(setup)
+  today = rebuilt(acted)
   found = of(today)
   pickups = missing_section(acted, "MISSING PICKUPS IN THE WHOLE DAY", true)
   for step in 0..=last_minute + 1 {
     minute = if step > last_minute { 1439 } else { step }
     var expected = "Carers and children on 2027-01-07 at {time_text(minute)}\n"
     for room in room_names {
-      view = view_of(acted, room, minute, is_strict)
+      view = view_of(acted, room, minute)
       present = acted.actors_in(room, minute)
       expect view.certain.all(actor => present.has(actor))
       expect present.all(actor => view.possible.has(actor))
@@ -283,10 +273,10 @@ table is_cause(previous: Str, standing: Str, is_carer: Bool, before: Known, afte
   _                    | _                    | _     | _       | _       => false
 }
 
-fn spare_text(acted: Acted, room: Str, minute: Int, is_strict: Bool) -> Text {
+fn spare_text(acted: Acted, room: Str, minute: Int) -> Text {
   var offers = List<Text>(), doubtful = List<Text>(), rivals = List<Text>()
   for other in room_names.filter(name => name != room) {
-    view = view_of(acted, other, minute, is_strict)
+    view = view_of(acted, other, minute)
     count = carers_in(view.certain) - view.needed(view.possible)
     names = view.certain.filter(actor => actor.is_carer()).map(actor => actor.label)
     choice = if count < names.size { "any {count} of " } else { "" }
@@ -315,24 +305,17 @@ fn minutes_in(span: Str) -> List<Int> {
     .filter(minute => minute <= last_minute or minute == until - 1)
 }
 
-test "each shortfall has the right verdict, causes, counts and spare carers" (
-  seed: Int,
-  is_careless: Bool,
-  is_strict: Bool,
-  limit: Limit?,
-  is_rushed: Bool,
-) {
-  acted = act_out(seed, is_careless, limit, is_rushed)
-  today = rebuilt(acted, is_strict)
-  text = report.whole_day(today, of(today))
+test "each shortfall has the right verdict, causes, counts and spare carers" (setup: Setup) {
+  acted = act_out(setup)
+  text = report_on(acted)
   var standings = List<Text>(), starts = List<Int>()
   for block in text.split_text("\n\n") {
     lines = block.lines()
     if not lines[0].ends_with(" shortfall") { continue }
     (room, some(span)) = lines[0].cut_text(", ") else panic("a heading has a span")
     (from, until) = (minute_of(span), minute_of(span[6..]))
-    previous = view_of(acted, room, from - 1, is_strict).standing()
-    standing = view_of(acted, room, from, is_strict).standing()
+    previous = view_of(acted, room, from - 1).standing()
+    standing = view_of(acted, room, from).standing()
     expect span[11..] == " ({(until - from).with_noun("minute")}): {standing}"
     expect standing != previous
     standings.push(standing)
@@ -350,14 +333,14 @@ test "each shortfall has the right verdict, causes, counts and spare carers" (
       expect minute_of(row[0]) == reached
       reached = minute_of(row[0][6..])
       for minute in minutes_in(row[0]) {
-        view = view_of(acted, room, minute, is_strict)
+        view = view_of(acted, room, minute)
         expect view.standing() == standing
-        expect row[1..] == view.counts() + [spare_text(acted, room, minute, is_strict)]
+        expect row[1..] == view.counts() + [spare_text(acted, room, minute)]
       }
     }
 
     expect reached == until
-    expect until == 1440 or view_of(acted, room, until, is_strict).standing() != standing
+    expect until == 1440 or view_of(acted, room, until).standing() != standing
   }
 
   expect starts.is_sorted()
@@ -373,16 +356,9 @@ table mark(standing: Str) -> Str {
   else                 => ""
 }
 
-test "a room's table has each change, with its counts and whom it's about" (
-  seed: Int,
-  is_careless: Bool,
-  is_strict: Bool,
-  limit: Limit?,
-  is_rushed: Bool,
-) {
-  acted = act_out(seed, is_careless, limit, is_rushed)
-  today = rebuilt(acted, is_strict)
-  text = report.whole_day(today, of(today))
+test "a room's table has each change, with its counts and whom it's about" (setup: Setup) {
+  acted = act_out(setup)
+  text = report_on(acted)
   tables = (text.cut_text("ROOM BY ROOM\n\n").1 else panic("a title")).split_text("\n\n").list()
   expect tables.size == room_names.size
   for at, room in room_names {
@@ -392,7 +368,7 @@ test "a room's table has each change, with its counts and whom it's about" (
     for minute in 0..=last_minute {
       actors = changed(acted, room, minute, (_, _, _) => true)
       if actors.is_empty() { continue }
-      view = view_of(acted, room, minute, is_strict)
+      view = view_of(acted, room, minute)
       row = cells(lines[next])
       expected = [time_text(minute)] + view.counts() + ["{mark(view.standing())}"]
       expect row[..row.size - 1] == expected.filter(cell => not cell.is_empty())
@@ -417,8 +393,8 @@ fn View.surplus_at_best(self) -> Int { carers_in(@possible) - @needed(@certain) 
 
 // The words for each room that's definitely short in this minute, in the report's order. Each goes
 // down the register for carers who haven't been sent anywhere, and whose room can still lend one.
-fn moves_in(acted: Acted, order: [(Text, Int, Int)], minute: Int, is_strict: Bool) -> List<Text> {
-  views = room_names.map(room => view_of(acted, room, minute, is_strict))
+fn moves_in(acted: Acted, order: [(Text, Int, Int)], minute: Int) -> List<Text> {
+  views = room_names.map(room => view_of(acted, room, minute))
   var sent = List<(Actor, Int)>(), words = List<Text>()
   for (room, from, until) in order {
     if not (from <= minute < until) {
@@ -426,7 +402,7 @@ fn moves_in(acted: Acted, order: [(Text, Int, Int)], minute: Int, is_strict: Boo
       continue
     }
 
-    short = view_of(acted, room, minute, is_strict)
+    short = view_of(acted, room, minute)
     lack = short.needed(short.possible) - carers_in(short.certain)
     var chosen = List<(Actor, Int)>()
     for actor in Actor.all.filter(each => each.is_carer() and not sent.any(one => one.0 == each)) {
@@ -439,7 +415,7 @@ fn moves_in(acted: Acted, order: [(Text, Int, Int)], minute: Int, is_strict: Boo
 
     if chosen.size < lack {
       others = room_names.filter(name => name != room)
-      left = others.sum(other => max(view_of(acted, other, minute, is_strict).surplus_at_best(), 0))
+      left = others.sum(other => max(view_of(acted, other, minute).surplus_at_best(), 0))
       words.push(if left - sent.size + short.surplus_at_best() >= 0 { cant_tell } else { too_few })
     } else {
       words.push(chosen.map(((actor, at)) => "{actor.label} from {room_names[at]}").join(", "))
@@ -458,11 +434,11 @@ fn definite_in(text: Str) -> List<(Text, Int, Int)> {
   })
 }
 
-fn moves_section(acted: Acted, order: [(Text, Int, Int)], is_strict: Bool) -> Text {
+fn moves_section(acted: Acted, order: [(Text, Int, Int)]) -> Text {
   var text = "\nMOVES THAT WOULD HAVE HELPED\n", covered = 0, unsettled = 0, total = 0
   if order.is_empty() { return text + "  No definite shortfalls.\n" }
   for at, (room, from, until) in order {
-    words = List.filled_by(until - from, i => moves_in(acted, order, from + i, is_strict)[at])
+    words = List.filled_by(until - from, i => moves_in(acted, order, from + i)[at])
     var start = from
     for same in words.chunks_by(each => each) {
       text.add("  {room}, {time_text(start)}-{time_text(start + same.size)}: {same[0]}\n")
@@ -479,18 +455,12 @@ fn moves_section(acted: Acted, order: [(Text, Int, Int)], is_strict: Bool) -> Te
   text + "  Minutes that the log can't settle: {unsettled.with_commas()}\n"
 }
 
-test "--moves adds just its section, and names the first spare carers who are left" (
-  seed: Int,
-  is_careless: Bool,
-  is_strict: Bool,
-  limit: Limit?,
-  is_rushed: Bool,
-) {
-  acted = act_out(seed, is_careless, limit, is_rushed)
-  today = rebuilt(acted, is_strict)
+test "--moves adds just its section, and names the first spare carers who are left" (setup: Setup) {
+  acted = act_out(setup)
+  today = rebuilt(acted)
   found = of(today)
   plain = report.whole_day(today, found)
-  section = moves_section(acted, definite_in(plain), is_strict)
+  section = moves_section(acted, definite_in(plain))
   expect report.whole_day(today, found, shows_moves: true)
     == plain.replace("\nROOM BY ROOM\n", "{section}\nROOM BY ROOM\n")
 }
@@ -522,15 +492,10 @@ fn printed_moves(text: Str, minute: Int) -> List<(Actor, Text, Text)> {
 }
 
 test "had the carers really made all the printed moves, no room in them would have been short" (
-  seed: Int,
-  is_careless: Bool,
-  is_strict: Bool,
-  limit: Limit?,
-  is_rushed: Bool,
+  setup: Setup,
 ) {
-  acted = act_out(seed, is_careless, limit, is_rushed)
-  today = rebuilt(acted, is_strict)
-  text = report.whole_day(today, of(today), shows_moves: true)
+  acted = act_out(setup)
+  text = report_on(acted, shows_moves: true)
   for minute in 0..=last_minute {
     moved = printed_moves(text, minute)
     expect Set.of(moved.map(move => move.0)).size == moved.size
@@ -539,35 +504,28 @@ test "had the carers really made all the printed moves, no room in them would ha
       for room in [from, to] {
         stayed = acted.actors_in(room, minute).filter(each => not moved.any(move => move.0 == each))
         came = moved.filter(move => move.2 == room).map(move => move.0)
-        expect not is_short(stayed + came, 0, is_strict)
+        expect not is_short(setup, stayed + came, 0)
       }
     }
   }
 }
 
 // Takes carers away for as long as there are still enough.
-fn really_spare(present: [Actor], is_strict: Bool) -> Int {
+fn really_spare(setup: Setup, present: [Actor]) -> Int {
   var taken = 0
-  while not is_short(present, taken + 1, is_strict) { taken += 1 }
+  while not is_short(setup, present, taken + 1) { taken += 1 }
   taken
 }
 
 test "where --moves says too few, all the carers who really were left wouldn't have been enough" (
-  seed: Int,
-  is_careless: Bool,
-  is_strict: Bool,
-  limit: Limit?,
-  is_rushed: Bool,
+  setup: Setup,
 ) {
-  acted = act_out(seed, is_careless, limit, is_rushed)
-  today = rebuilt(acted, is_strict)
-  text = report.whole_day(today, of(today), shows_moves: true)
+  acted = act_out(setup)
+  text = report_on(acted, shows_moves: true)
   for minute in 0..=last_minute {
-    var left = room_names.sum(room => really_spare(acted.actors_in(room, minute), is_strict))
+    var left = room_names.sum(room => really_spare(setup, acted.actors_in(room, minute)))
     for (room, words) in printed_advice(text, minute) {
-      if words == too_few {
-        expect is_short(acted.actors_in(room, minute), -left, is_strict)
-      }
+      if words == too_few { expect is_short(setup, acted.actors_in(room, minute), -left) }
 
       left -= words.count(" from ")
     }
@@ -575,12 +533,10 @@ test "where --moves says too few, all the carers who really were left wouldn't h
 }
 
 test "the acted-out days have two short rooms that want the same carer" {
-  expect List.filled_by(20, seed => act_out(seed, false)).any(acted => {
-    today = rebuilt(acted, false)
-    order = definite_in(report.whole_day(today, of(today)))
+  expect List.filled_by(20, seed => act_out(Setup { seed })).any(acted => {
+    order = definite_in(report_on(acted))
     List.filled_by(last_minute, minute => minute).any(minute => {
-      moves_in(acted, order, minute, false)
-        != order.flat_map(alone => moves_in(acted, [alone], minute, false))
+      moves_in(acted, order, minute) != order.flat_map(alone => moves_in(acted, [alone], minute))
     })
   })
 }

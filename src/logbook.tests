@@ -1,4 +1,4 @@
-import ./acting { Actor, act_out, room_names, time_text }
+import ./acting { Actor, Setup, act_out, room_names, time_text }
 import ./sample { day_of, log_problems }
 
 // Those who may not be there have a question mark.
@@ -157,7 +157,7 @@ test "a refusal says where the log really has someone" (
   is_careless: Bool,
   actor: Actor,
 ) {
-  acted = act_out(seed, is_careless)
+  acted = act_out(Setup { seed, is_careless })
   typed_acts = acted.acts[Int(actor)].filter(act => act.is_recorded)
   for at, last in typed_acts {
     minute = last.minute + 1
@@ -187,7 +187,7 @@ test "just the entries before opening time are refused, each by its line" (
   is_rushed: Bool,
   opening: u8,
 ) {
-  acted = act_out(seed, is_careless, none, is_rushed)
+  acted = act_out(Setup { seed, is_careless, is_rushed })
   opens = Int(opening) % (acting.last_minute + 2)
   creche = register.parse("{sample.register_text}\nopens: {time_text(opens)}")
   early = acted.acts
