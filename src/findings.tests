@@ -1,6 +1,9 @@
 // Holds the printed report to what really happened on an acted-out day. The model below shares no
 // code with the program.
-import ./acting { Act, Acted, Actor, Known, Setup, act_out, last_minute, room_names, time_text }
+import ./acted/acting {
+  Act, Acted, Actor, Known, Setup, act_out, last_minute, room_names, time_text,
+}
+import ./acted/printed
 import ./logbook
 import ./register
 import ./report
@@ -17,21 +20,17 @@ fn is_short(setup: Setup, present: [Actor], carers_taken: Int) -> Bool {
   }
 }
 
-fn minute_of(text: Str) -> Int {
-  (text[..2].to_int() else panic("an hour")) * 60 + (text[3..5].to_int() else panic("a minute"))
-}
+// Whoever the row calls spare really was, and where it says "nobody", nobody was.
+fn expect_true_offers(acted: Acted, room: Str, row: printed.Row, minute: Int) {
+  for offer in row.offers() {
+    present = acted.actors_in(offer.room, minute)
+    expect offer.names.all(name => present.any(actor => actor.label == name and actor.is_carer()))
+    expect not is_short(acted.setup, present, offer.count)
+  }
 
-// Checks a cell such as "Toddlers: any 1 of Malar, Devi; Garden: Rani".
-fn check_offers(acted: Acted, cell: Str, minute: Int) {
-  if cell.starts_with("nobody") { return }
-  for offer in cell.cut('(').0.split(';') {
-    (room, some(rest)) = offer.trim().cut(':') else panic("an offer names its room")
-    words = rest.replace(",", "").words().map(word => "{word}")
-    names = if words[0] == "any" { words[3..] } else { words[..] }
-    count = if words[0] == "any" { words[1].to_int() else panic("a count") } else { names.size }
-    present = acted.actors_in(room, minute)
-    expect names.all(name => present.any(actor => actor.label == name and actor.per_carer == 0))
-    expect not is_short(acted.setup, present, count)
+  if row.spare == "nobody" {
+    others = room_names.filter(name => name != room)
+    expect others.all(other => is_short(acted.setup, acted.actors_in(other, minute), 1))
   }
 }
 
@@ -50,37 +49,26 @@ test "the report agrees with what really happened" (setup: Setup) {
   acted = act_out(setup)
   text = report_on(acted)
 
-  flagged = text.lines()
-    .filter(line => line.contains("): no pickup recorded"))
-    .map(line => "{line.trim().cut(' ').0}")
   unrecorded = Actor.all.flat_map(actor => {
     acted.acts[Int(actor)]
       .filter(act => act.words == "pickup" and not act.is_recorded)
       .map(_ => "{actor.label}")
   })
 
-  expect flagged.sorted() == unrecorded.sorted()
+  expect printed.missing_pickups(text).sorted() == unrecorded.sorted()
 
   var listed = Set<(Text, Int)>()
-  for block in text.split_text("\n\n") {
-    lines = block.lines()
-    if not lines[0].ends_with(" shortfall") { continue }
-    room = lines[0].cut(',').0
-    is_definite = lines[0].ends_with("definite shortfall")
-    expect is_definite or setup.is_careless or setup.is_rushed or text.contains(" is longer than ")
-    expect lines[1].contains(" when: ")
+  has_maybes = setup.is_careless or setup.is_rushed or text.contains(" is longer than ")
+  for shortfall in printed.shortfalls(text) {
+    expect shortfall.is_definite() or has_maybes
+    expect shortfall.causes[0].contains(" when: ")
 
-    for row in lines.map(line => line.trim()).filter(line => line[0].is_digit()) {
-      cell = (row.split_text("  ").last() else panic("a row has cells")).trim()
-      for minute in minute_of(row)..min(minute_of(row[6..]), last_minute + 2) {
-        expect listed.add(("{room}", minute))
-        if is_definite { expect is_short(setup, acted.actors_in(room, minute), 0) }
-        check_offers(acted, cell, minute)
-        if cell == "nobody" {
-          expect room_names.all(
-            other => other == room or is_short(setup, acted.actors_in(other, minute), 1)
-          )
-        }
+    room = shortfall.room
+    for row in shortfall.rows {
+      for minute in row.span.from..min(row.span.until, last_minute + 2) {
+        expect listed.add((room, minute))
+        if shortfall.is_definite() { expect is_short(setup, acted.actors_in(room, minute), 0) }
+        expect_true_offers(acted, room, row, minute)
       }
     }
   }
@@ -210,10 +198,6 @@ test "--at names those who were there, and only those who may have been" (setup:
   }
 }
 
-fn cells(row: Str) -> List<Text> {
-  row.split_text("  ").map(cell => "{cell.trim()}").filter(cell => not cell.is_empty())
-}
-
 // The children, the carers and the carers needed.
 fn View.counts(self) -> List<Text> {
   (least, most) = (carers_in(@certain), carers_in(@possible))
@@ -226,12 +210,10 @@ fn View.counts(self) -> List<Text> {
 
 // Returns the actors whom the lines name. Each line has to cite its actors' entries in this minute,
 // or if they have none, their last one.
-fn named_in(acted: Acted, lines: [Str], minute: Int) -> List<Actor> {
+fn named_in(acted: Acted, lines: [Text], minute: Int) -> List<Actor> {
   var named = List<Actor>()
   for line in lines {
-    cited = line.split_text("line ")
-      .list()[1..]
-      .map(rest => rest.cut(')').0.to_int() else panic("a number"))
+    cited = printed.cited_lines(line)
     for actor in Actor.all.filter(each => line.contains(each.label)) {
       typed = acted.acts[Int(actor)].filter(act => act.is_recorded and act.earliest <= minute)
       now = typed.filter(act => act.earliest == minute or act.latest == minute)
@@ -244,17 +226,11 @@ fn named_in(acted: Acted, lines: [Str], minute: Int) -> List<Actor> {
   named.sorted_by(actor => Int(actor))
 }
 
-// The actors whose change in this minute passes the test.
-fn changed(
-  acted: Acted,
-  room: Str,
-  minute: Int,
-  matters: fn(Actor, Known, Known) -> Bool,
-) -> List<Actor> {
-  Actor.all.filter(actor => {
-    (before, after) = (acted.known(actor, room, minute - 1), acted.known(actor, room, minute))
-    before != after and matters(actor, before, after)
-  })
+// The actors who came, went or changed between certain and "maybe" in this minute.
+fn changed(acted: Acted, room: Str, minute: Int) -> List<Actor> {
+  Actor.all.filter(
+    actor => acted.known(actor, room, minute - 1) != acted.known(actor, room, minute)
+  )
 }
 
 table lead_after(standing: Str) -> Str {
@@ -271,6 +247,16 @@ table is_cause(previous: Str, standing: Str, is_carer: Bool, before: Known, afte
   "meets its ratio"    | "possible shortfall" | true  | :there  | _       => true
   "meets its ratio"    | "possible shortfall" | false | :absent | _       => true
   _                    | _                    | _     | _       | _       => false
+}
+
+// The actors who began a shortfall that starts in this minute.
+fn causes_at(acted: Acted, room: Str, minute: Int) -> List<Actor> {
+  previous = view_of(acted, room, minute - 1).standing()
+  standing = view_of(acted, room, minute).standing()
+  changed(acted, room, minute).filter(actor => {
+    (before, after) = (acted.known(actor, room, minute - 1), acted.known(actor, room, minute))
+    is_cause(previous, standing, actor.is_carer(), before, after)
+  })
 }
 
 fn spare_text(acted: Acted, room: Str, minute: Int) -> Text {
@@ -298,54 +284,45 @@ fn spare_text(acted: Acted, room: Str, minute: Int) -> Text {
 }
 
 // The minutes of a span such as 00:05-24:00, but for those in which nothing can happen.
-fn minutes_in(span: Str) -> List<Int> {
-  (from, until) = (minute_of(span), minute_of(span[6..]))
+fn minutes_in(span: printed.Span) -> List<Int> {
   List
-    .filled_by(until - from, offset => from + offset)
-    .filter(minute => minute <= last_minute or minute == until - 1)
+    .filled_by(span.size(), offset => span.from + offset)
+    .filter(minute => minute <= last_minute or minute == span.until - 1)
 }
 
 test "each shortfall has the right verdict, causes, counts and spare carers" (setup: Setup) {
   acted = act_out(setup)
   text = report_on(acted)
-  var standings = List<Text>(), starts = List<Int>()
-  for block in text.split_text("\n\n") {
-    lines = block.lines()
-    if not lines[0].ends_with(" shortfall") { continue }
-    (room, some(span)) = lines[0].cut_text(", ") else panic("a heading has a span")
-    (from, until) = (minute_of(span), minute_of(span[6..]))
-    previous = view_of(acted, room, from - 1).standing()
-    standing = view_of(acted, room, from).standing()
-    expect span[11..] == " ({(until - from).with_noun("minute")}): {standing}"
-    expect standing != previous
-    standings.push(standing)
-    starts.push(from)
+  listed = printed.shortfalls(text)
+  for shortfall in listed {
+    printed.Shortfall { room, span, length, standing, causes, rows } = shortfall
+    previous = view_of(acted, room, span.from - 1).standing()
+    expect length == span.size().with_noun("minute")
+    expect standing == view_of(acted, room, span.from).standing() and standing != previous
 
-    causes = lines.filter(line => line.starts_with("  {lead_after(previous)}: "))
     expect not causes.is_empty()
-    expect named_in(acted, causes, from) == changed(acted, room, from, (actor, before, after) => {
-      is_cause(previous, standing, actor.is_carer(), before, after)
-    })
+    expect causes.all(line => line.starts_with("  {lead_after(previous)}: "))
+    expect named_in(acted, causes, span.from) == causes_at(acted, room, span.from)
 
     // The rows fill the shortfall, end to end.
-    var reached = from
-    for row in lines[causes.size + 2..].map(line => cells(line)) {
-      expect minute_of(row[0]) == reached
-      reached = minute_of(row[0][6..])
-      for minute in minutes_in(row[0]) {
+    var reached = span.from
+    for row in rows {
+      expect row.span.from == reached
+      reached = row.span.until
+      for minute in minutes_in(row.span) {
         view = view_of(acted, room, minute)
         expect view.standing() == standing
-        expect row[1..] == view.counts() + [spare_text(acted, room, minute)]
+        expect row.counts == view.counts() and row.spare == spare_text(acted, room, minute)
       }
     }
 
-    expect reached == until
-    expect until == 1440 or view_of(acted, room, until).standing() != standing
+    expect reached == span.until
+    expect span.until == 1440 or view_of(acted, room, span.until).standing() != standing
   }
 
-  expect starts.is_sorted()
+  expect listed.map(shortfall => shortfall.span.from).is_sorted()
   tallies = ["definite shortfall", "possible shortfall"].map(
-    standing => standings.count(each => each == standing).with_noun(standing)
+    standing => listed.count(shortfall => shortfall.standing == standing).with_noun(standing)
   )
   expect text.lines()[1] == tallies.join(", ")
 }
@@ -358,29 +335,22 @@ table mark(standing: Str) -> Str {
 
 test "a room's table has each change, with its counts and whom it's about" (setup: Setup) {
   acted = act_out(setup)
-  text = report_on(acted)
-  tables = (text.cut_text("ROOM BY ROOM\n\n").1 else panic("a title")).split_text("\n\n").list()
+  tables = printed.room_tables(report_on(acted))
   expect tables.size == room_names.size
   for at, room in room_names {
-    lines = tables[at].lines()
-    expect lines[0] == if lines.size == 1 { "{room}: nobody was recorded here." } else { room }
-    var next = min(2, lines.size)
-    for minute in 0..=last_minute {
-      actors = changed(acted, room, minute, (_, _, _) => true)
-      if actors.is_empty() { continue }
+    printed.RoomTable { title, changes } = tables[at]
+    expect title == if changes.is_empty() { "{room}: nobody was recorded here." } else { room }
+
+    minutes = List
+      .filled_by(last_minute + 1, minute => minute)
+      .filter(minute => not changed(acted, room, minute).is_empty())
+    expect changes.size == minutes.size
+    for row, minute in minutes {
       view = view_of(acted, room, minute)
-      row = cells(lines[next])
       expected = [time_text(minute)] + view.counts() + ["{mark(view.standing())}"]
-      expect row[..row.size - 1] == expected.filter(cell => not cell.is_empty())
-
-      // A row goes on for as long as the first column is blank.
-      first = next
-      next += 1
-      while next < lines.size and lines[next].starts_with("   ") { next += 1 }
-      expect named_in(acted, lines[first..next], minute) == actors
+      expect changes[row].cells == expected.filter(cell => not cell.is_empty())
+      expect named_in(acted, changes[row].events, minute) == changed(acted, room, minute)
     }
-
-    expect next == lines.size
   }
 }
 
@@ -393,15 +363,16 @@ fn View.surplus_at_best(self) -> Int { carers_in(@possible) - @needed(@certain) 
 
 // The words for each room that's definitely short in this minute, in the report's order. Each goes
 // down the register for carers who haven't been sent anywhere, and whose room can still lend one.
-fn moves_in(acted: Acted, order: [(Text, Int, Int)], minute: Int) -> List<Text> {
+fn moves_in(acted: Acted, definite: [printed.Shortfall], minute: Int) -> List<Text> {
   views = room_names.map(room => view_of(acted, room, minute))
   var sent = List<(Actor, Int)>(), words = List<Text>()
-  for (room, from, until) in order {
-    if not (from <= minute < until) {
+  for shortfall in definite {
+    if not shortfall.span.has(minute) {
       words.push("")
       continue
     }
 
+    room = shortfall.room
     short = view_of(acted, room, minute)
     lack = short.needed(short.possible) - carers_in(short.certain)
     var chosen = List<(Actor, Int)>()
@@ -426,20 +397,13 @@ fn moves_in(acted: Acted, order: [(Text, Int, Int)], minute: Int) -> List<Text> 
   words
 }
 
-// The room, start and end of each definite shortfall that a report lists.
-fn definite_in(text: Str) -> List<(Text, Int, Int)> {
-  text.lines().filter(line => line.ends_with("): definite shortfall")).map(line => {
-    (room, some(span)) = line.cut_text(", ") else panic("a heading has a span")
-    ("{room}", minute_of(span), minute_of(span[6..]))
-  })
-}
-
-fn moves_section(acted: Acted, order: [(Text, Int, Int)]) -> Text {
+fn moves_section(acted: Acted, definite: [printed.Shortfall]) -> Text {
   var text = "\nMOVES THAT WOULD HAVE HELPED\n", covered = 0, unsettled = 0, total = 0
-  if order.is_empty() { return text + "  No definite shortfalls.\n" }
-  for at, (room, from, until) in order {
-    words = List.filled_by(until - from, i => moves_in(acted, order, from + i)[at])
-    var start = from
+  if definite.is_empty() { return text + "  No definite shortfalls.\n" }
+  for at, shortfall in definite {
+    printed.Shortfall { room, span, .. } = shortfall
+    words = List.filled_by(span.size(), i => moves_in(acted, definite, span.from + i)[at])
+    var start = span.from
     for same in words.chunks_by(each => each) {
       text.add("  {room}, {time_text(start)}-{time_text(start + same.size)}: {same[0]}\n")
       start += same.size
@@ -460,50 +424,26 @@ test "--moves adds just its section, and names the first spare carers who are le
   today = rebuilt(acted)
   found = of(today)
   plain = report.whole_day(today, found)
-  section = moves_section(acted, definite_in(plain))
+  definite = printed.shortfalls(plain).filter(shortfall => shortfall.is_definite())
+  section = moves_section(acted, definite)
   expect report.whole_day(today, found, shows_moves: true)
     == plain.replace("\nROOM BY ROOM\n", "{section}\nROOM BY ROOM\n")
-}
-
-// The room and the words of each line of --moves that's about this minute.
-fn printed_advice(text: Str, minute: Int) -> List<(Text, Text)> {
-  section = (text.cut_text("HELPED\n").1 else panic("a title")).cut_text("\n\n").0
-  var advice = List<(Text, Text)>()
-  for line in section.lines() {
-    (room, some(rest)) = line.trim().cut_text(", ") else continue
-    if minute_of(rest) <= minute < minute_of(rest[6..]) { advice.push(("{room}", "{rest[13..]}")) }
-  }
-
-  advice
-}
-
-// Each carer whom the report moves in this minute, with the rooms that they leave and enter.
-fn printed_moves(text: Str, minute: Int) -> List<(Actor, Text, Text)> {
-  var moved = List<(Actor, Text, Text)>()
-  for (to, words) in printed_advice(text, minute).filter(each => each.1.contains(" from ")) {
-    for move in words.split_text(", ") {
-      (name, some(from)) = move.cut_text(" from ") else panic("a move has a room")
-      actor = Actor.all.first_where(each => each.label == name) else panic("an actor")
-      moved.push((actor, "{from}", "{to}"))
-    }
-  }
-
-  moved
 }
 
 test "had the carers really made all the printed moves, no room in them would have been short" (
   setup: Setup,
 ) {
   acted = act_out(setup)
-  text = report_on(acted, shows_moves: true)
+  all_advice = printed.advice(report_on(acted, shows_moves: true))
   for minute in 0..=last_minute {
-    moved = printed_moves(text, minute)
-    expect Set.of(moved.map(move => move.0)).size == moved.size
-    for (actor, from, to) in moved {
-      expect actor.is_carer() and acted.actors_in(from, minute).has(actor)
-      for room in [from, to] {
-        stayed = acted.actors_in(room, minute).filter(each => not moved.any(move => move.0 == each))
-        came = moved.filter(move => move.2 == room).map(move => move.0)
+    moved = all_advice.filter(advice => advice.span.has(minute)).flat_map(advice => advice.moves())
+    expect Set.of(moved.map(move => move.carer)).size == moved.size
+    for one in moved {
+      expect one.carer.is_carer() and acted.actors_in(one.from, minute).has(one.carer)
+      for room in [one.from, one.to] {
+        stayed =
+          acted.actors_in(room, minute).filter(each => not moved.any(move => move.carer == each))
+        came = moved.filter(move => move.to == room).map(move => move.carer)
         expect not is_short(setup, stayed + came, 0)
       }
     }
@@ -521,22 +461,25 @@ test "where --moves says too few, all the carers who really were left wouldn't h
   setup: Setup,
 ) {
   acted = act_out(setup)
-  text = report_on(acted, shows_moves: true)
+  all_advice = printed.advice(report_on(acted, shows_moves: true))
   for minute in 0..=last_minute {
     var left = room_names.sum(room => really_spare(setup, acted.actors_in(room, minute)))
-    for (room, words) in printed_advice(text, minute) {
-      if words == too_few { expect is_short(setup, acted.actors_in(room, minute), -left) }
+    for advice in all_advice.filter(each => each.span.has(minute)) {
+      if advice.words == too_few {
+        expect is_short(setup, acted.actors_in(advice.room, minute), -left)
+      }
 
-      left -= words.count(" from ")
+      left -= advice.moves().size
     }
   }
 }
 
 test "the acted-out days have two short rooms that want the same carer" {
   expect List.filled_by(20, seed => act_out(Setup { seed })).any(acted => {
-    order = definite_in(report_on(acted))
+    definite = printed.shortfalls(report_on(acted)).filter(shortfall => shortfall.is_definite())
     List.filled_by(last_minute, minute => minute).any(minute => {
-      moves_in(acted, order, minute) != order.flat_map(alone => moves_in(acted, [alone], minute))
+      moves_in(acted, definite, minute)
+        != definite.flat_map(alone => moves_in(acted, [alone], minute))
     })
   })
 }

@@ -1,4 +1,4 @@
-import ./acting { Actor, Setup, act_out, room_names, time_text }
+import ./acted/acting { Actor, Setup, act_out, room_names, time_text }
 import ./sample { day_of, log_problems }
 
 // Those who may not be there have a question mark.

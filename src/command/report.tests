@@ -1,6 +1,6 @@
 // The report on a whole day: its missing records, its shortfalls and its rooms.
 import server/scenarios { CommandResult }
-import /src/acting { time_text }
+import /src/acted/acting { time_text }
 import /src/main { good_log, refusal, run_on, usual_register }
 
 with scenarios
