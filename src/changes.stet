@@ -1,30 +1,16 @@
 // Who came into a room or left it at a given minute, and how to say so.
 import ./clock { Minute }
 import ./day { Day, Person }
-import ./trail { Room, Step }
-
-pub type Presence = absent | doubtful | certain
+import ./trail { Presence, Room, Step }
 
 pub data Change { person: Size, before: Presence, after: Presence }
-
-pub fn presence(person: Person, room: Room, minute: Minute) -> Presence {
-  spec found = trail.whereabouts(person.steps, minute)
-  claim (result is :certain) == (found == :inside(room))
-  claim (result is :doubtful) == (found == :perhaps(room))
-
-  match trail.whereabouts(person.steps, minute) {
-    :inside(place) if place == room => :certain
-    :perhaps(place) if place == room => :doubtful
-    else => :absent
-  }
-}
 
 // Whether it has how that person stood in the minute before, and how they stand in this one.
 pub spec fn Change.is_of(self, today: Day, room: Room, minute: Minute) -> Bool {
   @person < today.people.size
     and @before
-      == (if minute == 0 { :absent } else { presence(today.people[@person], room, minute - 1) })
-    and @after == presence(today.people[@person], room, minute)
+      == (if minute == 0 { :absent } else { today.people[@person].presence(room, minute - 1) })
+    and @after == today.people[@person].presence(room, minute)
 }
 
 pub fn at(today: Day, room: Room, minute: Minute) -> List<Change> {
@@ -34,8 +20,8 @@ pub fn at(today: Day, room: Room, minute: Minute) -> List<Change> {
 
   var found = List<Change>()
   for index, person in today.people {
-    before: Presence = if minute == 0 { :absent } else { presence(person, room, minute - 1) }
-    after = presence(person, room, minute)
+    before: Presence = if minute == 0 { :absent } else { person.presence(room, minute - 1) }
+    after = person.presence(room, minute)
     if before != after { found.push(Change { person: index, before, after }) }
   }
 

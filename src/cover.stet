@@ -42,7 +42,7 @@ pub spec fn is_safe(today: Day, minute: Minute, offer: Offer) -> Bool {
     })
     and every carer in offer.carers {
       today.occupants(offer.room, minute)
-        .has(ratios.Occupant { person: carer, role: :carer, is_certain: true })
+        .has(ratios.Occupant { person: carer, role: :carer, presence: :certain })
     }
 }
 
@@ -119,7 +119,7 @@ fn offer_from(today: Day, room: Room, minute: Minute) -> Offer {
   proved require room < today.rooms.size, today.staffing(room, minute).spare() > 0
   claim result.room == room and is_safe(today, minute, result)
 
-  carers = today.occupants(room, minute).filter(one => one.is_carer() and one.is_certain)
+  carers = today.occupants(room, minute).filter(one => one.is_carer() and one.presence is :certain)
   Offer { room, count: today.staffing(room, minute).spare(), carers: carers.map(one => one.person) }
 }
 

@@ -2,7 +2,7 @@
 import time
 import ./clock { Length, Minute }
 import ./ratios { Occupant }
-import ./trail { Entry, Room }
+import ./trail { Entry, Presence, Room }
 
 pub type Person {
   pub readonly name: Text,
@@ -35,6 +35,18 @@ pub data Day { date: time.Date, rooms: List<Text>, rule: ratios.Rule, people: Li
 
 pub fn Person.is_carer(self) -> Bool { @role is :carer }
 
+pub fn Person.presence(self, room: Room, minute: Minute) -> Presence {
+  spec found = trail.whereabouts(@steps, minute)
+  claim (result is :certain) == (found == :certain(room))
+  claim (result is :maybe) == (found == :maybe(room))
+
+  match trail.whereabouts(@steps, minute) {
+    :certain(place) if place == room => :certain
+    :maybe(place) if place == room => :maybe
+    else => :absent
+  }
+}
+
 // What the same events are called for a carer and for a child.
 pub table Words | outing: Str     | departure: Str | departed: Str {
   carer         | "break"         | "departure"    | "went off duty"
@@ -57,10 +69,10 @@ pub fn Day.occupants(self, room: Room, minute: Minute) -> List<Occupant> {
 
   // Whoever is in the room or may be is counted there, and as certain only if they are.
   claim every at, person in @people {
-    result.has(Occupant { person: at, role: person.role, is_certain: true })
-        == (trail.whereabouts(person.steps, minute) == :inside(room))
-      and result.has(Occupant { person: at, role: person.role, is_certain: false })
-        == (trail.whereabouts(person.steps, minute) == :perhaps(room))
+    result.has(Occupant { person: at, role: person.role, presence: :certain })
+        == (trail.whereabouts(person.steps, minute) == :certain(room))
+      and result.has(Occupant { person: at, role: person.role, presence: :maybe })
+        == (trail.whereabouts(person.steps, minute) == :maybe(room))
   }
 
   // Nobody is counted twice in one room.
@@ -83,15 +95,11 @@ pub fn Day.staffing(self, room: Room, minute: Minute) -> ratios.Staffing {
 fn Day.occupant(self, person: Size, room: Room, minute: Minute) -> Occupant? {
   require person < @people.size
 
-  role = @people[person].role
-  match trail.whereabouts(@people[person].steps, minute) {
-    :inside(place) if place == room => Occupant { person, role, is_certain: true }
-    :perhaps(place) if place == room => Occupant { person, role, is_certain: false }
-    else => none
-  }
+  presence = @people[person].presence(room, minute)
+  if presence is :absent { none } else { Occupant { person, role: @people[person].role, presence } }
 }
 
-// This covers those in doubt too: nobody is even a possibility in two rooms.
+// Nobody is even a "maybe" in two rooms.
 pub proof fn nobody_is_in_two_rooms(day: Day, room: Room, other: Room, minute: Minute) {
   require room != other
 

@@ -148,7 +148,7 @@ pub proof fn no_long_visit_is_trusted(creche: Register, text: Str, person: Size,
     one = today.people[person]
     every minute in one.steps[at].entry.time.earliest + 1..one.steps[at + 1].entry.time.latest {
       today.occupants(one.steps[at].room, minute)
-        .has(ratios.Occupant { person, role: one.role, is_certain: false })
+        .has(ratios.Occupant { person, role: one.role, presence: :maybe })
     }
   }
 }

@@ -5,7 +5,7 @@ import ./sample { day_of, log_problems }
 fn names_in(rebuilt: Day, room: Room, at: Str) -> Text {
   minute = clock.parse(at) else panic("the test gives a time")
   rebuilt.occupants(room, minute)
-    .map(one => rebuilt.people[one.person].name + if one.is_certain { "" } else { "?" })
+    .map(one => rebuilt.people[one.person].name + if one.presence is :maybe { "?" } else { "" })
     .join(" ")
 }
 

@@ -23,7 +23,7 @@ pub type Outcome = covered(List<Move>) | unsettled | too_few
 pub data Advice { room: Room, span: Span, outcome: Outcome }
 
 spec fn is_certainly_in(today: Day, minute: Minute, carer: Size, room: Room) -> Bool {
-  today.occupants(room, minute).has(Occupant { person: carer, role: :carer, is_certain: true })
+  today.occupants(room, minute).has(Occupant { person: carer, role: :carer, presence: :certain })
 }
 
 // Whether one minute's moves can all be made together, and give each room that gets any all that it

@@ -4,6 +4,8 @@
 // carer is split into `whole` parts, and each child takes a whole number of them.
 part proofs/ratios
 
+import ./trail { Presence }
+
 pub type Parts = Int where 1 <= it <= 0xffff_ffff
 
 // In a room of mixed ages, each child takes their own share, or all take the largest share there.
@@ -12,8 +14,8 @@ pub type MixedAges = shares | strictest
 pub data Rule { whole: Parts, mixed_ages: MixedAges = :shares }
 pub type Role = carer | child(Parts)
 
-// Someone who is in a room, or who may be, if `is_certain` is false.
-pub data Occupant { person: Size, role: Role, is_certain: Bool }
+// Someone who is in a room, or may be.
+pub data Occupant { person: Size, role: Role, presence: Presence } where presence is not :absent
 
 // A number that the log only pins down to a range.
 pub data Range { least: Int, most: Int }
@@ -63,7 +65,7 @@ pub spec fn carers_among(present: [Occupant]) -> Int { present.count(one => one.
 
 // Who was really in the room, if `stayed` holds those who were there despite a gap in the log.
 pub spec fn really_present(occupants: [Occupant], stayed: Set<Size>) -> [Occupant] {
-  occupants.filter(one => one.is_certain or stayed.has(one.person))
+  occupants.filter(one => one.presence is :certain or stayed.has(one.person))
 }
 
 fn carers_needed(rule: Rule, present: [Occupant]) -> Int {
@@ -80,12 +82,12 @@ fn carers_needed(rule: Rule, present: [Occupant]) -> Int {
 }
 
 pub fn staffing(rule: Rule, occupants: [Occupant]) -> Staffing {
-  claim result.carers.least == occupants.count(one => one.is_carer() and one.is_certain)
+  claim result.carers.least == occupants.count(one => one.is_carer() and one.presence is :certain)
   claim result.carers.least <= result.carers.most
   claim 0 <= result.needed.least <= result.needed.most
 
   proof truth_is_in_range(rule, occupants, Set())
-  certain = occupants.filter(one => one.is_certain)
+  certain = occupants.filter(one => one.presence is :certain)
   Staffing {
     children: Range {
       least: certain.count(one => not one.is_carer()),
@@ -122,7 +124,7 @@ pub fn Staffing.lack_at_best(self) -> Int { max(@needed.least - @carers.most, 0)
 pub fn Staffing.may_have_spare(self) -> Bool { @carers.most > @needed.least }
 
 proof fn truth_is_in_range(rule: Rule, occupants: [Occupant], stayed: Set<Size>) {
-  spec certain = occupants.filter(one => one.is_certain)
+  spec certain = occupants.filter(one => one.presence is :certain)
   spec present = really_present(occupants, stayed)
   claim load(rule, certain) <= load(rule, present) <= load(rule, occupants)
   claim carers_among(certain) <= carers_among(present) <= carers_among(occupants)
@@ -151,9 +153,9 @@ pub proof fn verdict_holds_whoever_stayed(rule: Rule, occupants: [Occupant], sta
 }
 
 // A shortfall is only called possible if the log leaves it open: the room was short if just the
-// doubtful children stayed, and wasn't if just the doubtful carers did.
+// "maybe" children stayed, and wasn't if just the "maybe" carers did.
 pub proof fn possible_means_either_way(rule: Rule, occupants: [Occupant]) {
-  spec certain = occupants.filter(one => one.is_certain)
+  spec certain = occupants.filter(one => one.presence is :certain)
   claim (staffing(rule, occupants).verdict() is :possible)
     == (not are_enough(rule, carers_among(certain), occupants)
       and are_enough(rule, carers_among(occupants), certain))
@@ -168,7 +170,7 @@ pub proof fn spare_carers_are_not_needed(rule: Rule, occupants: [Occupant], stay
   // It can't spare any more than that.
   claim not are_enough(
     rule,
-    carers_among(occupants.filter(one => one.is_certain)) - spare - 1,
+    carers_among(occupants.filter(one => one.presence is :certain)) - spare - 1,
     occupants,
   )
 

@@ -4,11 +4,11 @@ const baby: Role = :child(5)
 const toddler: Role = :child(3)
 
 fn certain(count: Size, role: Role) -> List<Occupant> {
-  List.filled_by(count, person => Occupant { person, role, is_certain: true })
+  List.filled_by(count, person => Occupant { person, role, presence: :certain })
 }
 
-fn doubtful(count: Size, role: Role) -> List<Occupant> {
-  List.filled_by(count, person => Occupant { person, role, is_certain: false })
+fn maybe(count: Size, role: Role) -> List<Occupant> {
+  List.filled_by(count, person => Occupant { person, role, presence: :maybe })
 }
 
 fn verdict_of(occupants: [Occupant]) -> Verdict { staffing(rule, occupants).verdict() }
@@ -28,28 +28,28 @@ test "children of mixed ages each take their share of a carer" {
   expect carers_needed(rule, certain(2, baby) + certain(2, toddler)) == 2
 }
 
-test "a doubtful child or carer makes a shortfall possible, but never definite" {
-  expect verdict_of(certain(3, baby) + doubtful(1, baby) + certain(1, :carer)) == :possible
-  expect verdict_of(certain(3, baby) + doubtful(1, :carer)) == :possible
-  expect verdict_of(doubtful(1, baby)) == :possible
+test "a maybe child or carer makes a shortfall possible, but never definite" {
+  expect verdict_of(certain(3, baby) + maybe(1, baby) + certain(1, :carer)) == :possible
+  expect verdict_of(certain(3, baby) + maybe(1, :carer)) == :possible
+  expect verdict_of(maybe(1, baby)) == :possible
 }
 
-test "a shortfall is definite if the doubtful carers wouldn't have been enough" {
-  expect staffing(rule, certain(4, baby) + doubtful(3, baby) + doubtful(1, :carer)) == Staffing {
+test "a shortfall is definite if the maybe carers wouldn't have been enough" {
+  expect staffing(rule, certain(4, baby) + maybe(3, baby) + maybe(1, :carer)) == Staffing {
     children: Range { least: 4, most: 7 },
     carers: Range { least: 0, most: 1 },
     needed: Range { least: 2, most: 3 },
   }
 
-  expect verdict_of(certain(4, baby) + doubtful(1, :carer)) == :definite
+  expect verdict_of(certain(4, baby) + maybe(1, :carer)) == :definite
 }
 
 test "a carer is spare only if no doubt could make the room need them" {
   two_carers = certain(2, :carer)
   expect staffing(rule, two_carers).spare() == 2
   expect staffing(rule, two_carers + certain(3, baby)).spare() == 1
-  expect staffing(rule, two_carers + certain(3, baby) + doubtful(1, baby)).spare() == 0
-  expect staffing(rule, certain(1, :carer) + doubtful(1, :carer) + certain(1, baby)).spare() == 0
+  expect staffing(rule, two_carers + certain(3, baby) + maybe(1, baby)).spare() == 0
+  expect staffing(rule, certain(1, :carer) + maybe(1, :carer) + certain(1, baby)).spare() == 0
 }
 
 test "under the strictest ratio, one baby sets the ratio for the room" {
@@ -57,6 +57,6 @@ test "under the strictest ratio, one baby sets the ratio for the room" {
   expect carers_needed(strict, certain(1, :carer)) == 0
   expect carers_needed(strict, certain(5, toddler)) == 1
   expect carers_needed(strict, certain(1, baby) + certain(3, toddler)) == 2
-  expect staffing(strict, doubtful(1, baby) + certain(10, toddler)).needed
+  expect staffing(strict, maybe(1, baby) + certain(10, toddler)).needed
     == Range { least: 2, most: 4 }
 }

@@ -56,7 +56,7 @@ table standing(verdict: ratios.Verdict) -> Str {
 fn name_line(today: Day, label: Str, occupants: [ratios.Occupant]) -> Text {
   if occupants.is_empty() { return "  {label}: none\n" }
   names = occupants.map(
-    one => today.people[one.person].name + if one.is_certain { "" } else { " (maybe)" }
+    one => today.people[one.person].name + if one.presence is :maybe { " (maybe)" } else { "" }
   )
   "  {label}: {names.join(", ")}\n"
 }

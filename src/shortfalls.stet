@@ -6,7 +6,7 @@ import ./clock { Minute, minutes_in_day }
 import ./day { Day }
 import ./ratios { Verdict }
 import ./spans { Span }
-import ./trail { Room }
+import ./trail { Presence, Room }
 
 // It lasts as long as the room's verdict stays the same, so a definite shortfall may run straight
 // into a possible one.
@@ -83,11 +83,11 @@ pub fn Shortfall.causes(self, today: Day) -> List<Change> {
 // A shortfall is definite if it's there at best, and possible if it's only there at worst.
 type Outlook = best | worst
 
-table is_counted(outlook: Outlook, is_carer: Bool, presence: changes.Presence) -> Bool {
-  _      | _     | :certain  => true
-  :best  | true  | :doubtful => true
-  :worst | false | :doubtful => true
-  _      | _     | _         => false
+table is_counted(outlook: Outlook, is_carer: Bool, presence: Presence) -> Bool {
+  _      | _     | :certain => true
+  :best  | true  | :maybe   => true
+  :worst | false | :maybe   => true
+  _      | _     | _        => false
 }
 
 // Returns 1 if the change adds a child or takes away a carer, -1 for the reverse, and otherwise 0.

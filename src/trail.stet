@@ -39,7 +39,11 @@ pub type Reason =
 
 pub data Conflict { entry: Entry, reason: Reason }
 
-pub type Whereabouts = in_no_room | inside(Room) | perhaps(Room)
+// Someone is a "maybe" in a room if a gap or a range leaves it open whether they were there.
+pub type Whereabouts = in_no_room | certain(Room) | maybe(Room)
+
+// Someone's whereabouts, as seen from one room.
+pub type Presence = absent | maybe | certain
 
 pub fn Entry.citation(self) -> Text { "{@time.text()} (line {@line})" }
 
@@ -264,10 +268,10 @@ pub fn follow(entries: [Entry], longest_outing: Length?) -> List<Step> {
 // An exact entry vouches for its own minute. If a gap follows it, the doubt starts a minute later.
 // A range vouches for none, so its doubt runs straight into a gap's.
 fn Step.whereabouts(self, minute: Minute) -> Whereabouts {
-  if minute < @entry.time.latest { return :perhaps(@room) }
-  if @gap is not none and minute > @entry.time.earliest { return :perhaps(@room) }
+  if minute < @entry.time.latest { return :maybe(@room) }
+  if @gap is not none and minute > @entry.time.earliest { return :maybe(@room) }
   match @entry.action {
-    :arrive(_) | :move(_) | :seen(_) | :come_back(_) => :inside(@room)
+    :arrive(_) | :move(_) | :seen(_) | :come_back(_) => :certain(@room)
     :step_out | :depart | :found_gone => :in_no_room
   }
 }
@@ -293,7 +297,7 @@ pub proof fn whereabouts_follow_the_entries(
   // did.
   claim every at, entry in entries {
     if are_apart(entries) and entry.time.earliest <= minute < entry.time.latest {
-      found is :perhaps(room) and last_named_room(entries, at) == room
+      found is :maybe(room) and last_named_room(entries, at) == room
     }
   }
 
@@ -302,7 +306,7 @@ pub proof fn whereabouts_follow_the_entries(
     if is_latest(entries, at, minute)
         and lacks_record(entries, at, longest_outing)
         and entry.time.earliest < minute {
-      found is :perhaps(room) and last_named_room(entries, at) == room
+      found is :maybe(room) and last_named_room(entries, at) == room
     }
   }
 
@@ -312,7 +316,7 @@ pub proof fn whereabouts_follow_the_entries(
         and entry.time.latest <= minute
         and (entry.time.earliest == minute or not lacks_record(entries, at, longest_outing)) {
       if puts_in_a_room(entry.action) {
-        found is :inside(room) and last_named_room(entries, at) == room
+        found is :certain(room) and last_named_room(entries, at) == room
       } else {
         found is :in_no_room
       }
@@ -342,7 +346,7 @@ pub proof fn nothing_is_assumed(
   spec found = whereabouts(steps, minute)
 
   // Nobody is certainly in a room after the last that the log says of them.
-  claim if found is :inside(_) {
+  claim if found is :certain(_) {
     any entry in entries { minute <= entry.time.earliest }
   }
 

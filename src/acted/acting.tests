@@ -233,7 +233,7 @@ pub fn Acted.is_within_range(self, actor: Actor, room: Str, minute: Int) -> Bool
   room == acts[if acts[at].place is :home { at - 1 } else { at }].place.room()
 }
 
-pub type Known = absent | maybe | there
+pub type Known = absent | maybe | certain
 
 // What the log lets anyone know. This goes by which acts were really left out, where the program
 // has to work that out from the entries that weren't.
@@ -244,7 +244,7 @@ pub fn Acted.known(self, actor: Actor, room: Str, minute: Int) -> Known {
   if acts[at].place.room() != room { return :absent }
   is_vouched_for = not acts[at].is_range() and acts[at].minute == minute
   if not is_vouched_for and @is_in_doubt_after(actor, at) { return :maybe }
-  if acts[at].place is :inside(_) { :there } else { :absent }
+  if acts[at].place is :inside(_) { :certain } else { :absent }
 }
 
 test "the days have `gone`, one actor's entries in the same minute, and lines out of order" {

@@ -29,7 +29,7 @@ pub data View { certain: List<Actor>, possible: List<Actor>, setup: Setup }
 
 pub fn view_of(acted: Acted, room: Str, minute: Int) -> View {
   View {
-    certain: Actor.all.filter(actor => acted.known(actor, room, minute) is :there),
+    certain: Actor.all.filter(actor => acted.known(actor, room, minute) is :certain),
     possible: Actor.all.filter(actor => acted.known(actor, room, minute) is not :absent),
     setup: acted.setup,
   }
@@ -147,13 +147,13 @@ pub table lead_after(standing: Str) -> Str {
 }
 
 table is_cause(previous: Str, standing: Str, is_carer: Bool, before: Known, after: Known) -> Bool {
-  _                    | "definite shortfall" | true  | _       | :absent => true
-  _                    | "definite shortfall" | false | _       | :there  => true
-  "definite shortfall" | _                    | true  | :absent | _       => true
-  "definite shortfall" | _                    | false | :there  | _       => true
-  "meets its ratio"    | "possible shortfall" | true  | :there  | _       => true
-  "meets its ratio"    | "possible shortfall" | false | :absent | _       => true
-  _                    | _                    | _     | _       | _       => false
+  _                    | "definite shortfall" | true  | _        | :absent  => true
+  _                    | "definite shortfall" | false | _        | :certain => true
+  "definite shortfall" | _                    | true  | :absent  | _        => true
+  "definite shortfall" | _                    | false | :certain | _        => true
+  "meets its ratio"    | "possible shortfall" | true  | :certain | _        => true
+  "meets its ratio"    | "possible shortfall" | false | :absent  | _        => true
+  _                    | _                    | _     | _        | _        => false
 }
 
 // The actors who began a shortfall that starts in this minute.

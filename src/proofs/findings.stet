@@ -59,7 +59,7 @@ pub proof fn offers_hold_for_any_reading(
 
   claim every carer in offer.carers {
     truth.occupants(offer.room, minute)
-      .has(ratios.Occupant { person: carer, role: :carer, is_certain: true })
+      .has(ratios.Occupant { person: carer, role: :carer, presence: :certain })
   }
 
   occupants_allow_for_any_reading(truth, today, offer.room, minute)

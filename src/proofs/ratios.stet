@@ -17,19 +17,20 @@ pub spec fn Occupant.is_among(self, others: [Occupant]) -> Bool {
 pub proof fn verdicts_need_a_reason(rule: Rule, before: [Occupant], after: [Occupant]) {
   require are_in_order(before), are_in_order(after)
 
-  spec certain_before = before.filter(one => one.is_certain)
-  spec certain_after = after.filter(one => one.is_certain)
+  spec certain_before = before.filter(one => one.presence is :certain)
+  spec certain_after = after.filter(one => one.presence is :certain)
   claim if staffing(rule, after).verdict() is :definite
       and staffing(rule, before).verdict() is not :definite {
     (any one in after {
-      one.is_certain and not one.is_carer() and not before.has(one)
+      one.presence is :certain and not one.is_carer() and not before.has(one)
     }) or any one in before { one.is_carer() and not one.is_among(after) }
   }
 
   claim if staffing(rule, after).verdict() is not :met
       and staffing(rule, before).verdict() is :met {
-    (any one in after { not one.is_carer() and not one.is_among(before) })
-      or any one in before { one.is_certain and one.is_carer() and not after.has(one) }
+    (any one in after { not one.is_carer() and not one.is_among(before) }) or any one in before {
+      one.presence is :certain and one.is_carer() and not after.has(one)
+    }
   }
 
   fewer_children_are_less_load(rule, certain_after, certain_before)
@@ -40,7 +41,7 @@ pub proof fn verdicts_need_a_reason(rule: Rule, before: [Occupant], after: [Occu
 
 // Whether everyone who is certain in `found` is certain in `really` too, and it leaves out nobody.
 pub spec fn allow_for(found: [Occupant], really: [Occupant]) -> Bool {
-  (every one in found { not one.is_certain or really.has(one) })
+  (every one in found { one.presence is :maybe or really.has(one) })
     and every one in really { one.is_among(found) }
 }
 
@@ -55,8 +56,8 @@ pub proof fn more_doubt_widens_the_counts(rule: Rule, found: [Occupant], really:
   require are_in_order(found), are_in_order(really), allow_for(found, really)
   claim staffing(rule, found).allows_for(staffing(rule, really))
 
-  spec certain = found.filter(one => one.is_certain)
-  spec really_certain = really.filter(one => one.is_certain)
+  spec certain = found.filter(one => one.presence is :certain)
+  spec really_certain = really.filter(one => one.presence is :certain)
   fewer_children_are_less_load(rule, certain, really_certain)
   fewer_carers(certain, really_certain)
   fewer_children_are_less_load(rule, really, found)

@@ -29,7 +29,7 @@ proof fn something_began_it(shortfall: Shortfall, today: Day) {
         change = change_of(today, room, from, one.person)
         one.person < today.people.size
           and one.is_carer() == today.people[one.person].is_carer()
-          and change.before == (if one.is_certain { :certain } else { :doubtful })
+          and change.before == one.presence
           and (change.after != :absent) == one.is_among(after)
           and (change.after == change.before) == after.has(one)
       }
@@ -38,7 +38,7 @@ proof fn something_began_it(shortfall: Shortfall, today: Day) {
         change = change_of(today, room, from, one.person)
         one.person < today.people.size
           and one.is_carer() == today.people[one.person].is_carer()
-          and change.after == (if one.is_certain { :certain } else { :doubtful })
+          and change.after == one.presence
           and (change.before != :absent) == one.is_among(before)
           and (change.after == change.before) == before.has(one)
       }
@@ -53,11 +53,7 @@ spec fn change_of(today: Day, room: Room, minute: Minute, person: Size) -> Chang
   if person >= today.people.size { return Change { person, before: :absent, after: :absent } }
   Change {
     person,
-    before: if minute == 0 {
-      :absent
-    } else {
-      changes.presence(today.people[person], room, minute - 1)
-    },
-    after: changes.presence(today.people[person], room, minute),
+    before: if minute == 0 { :absent } else { today.people[person].presence(room, minute - 1) },
+    after: today.people[person].presence(room, minute),
   }
 }

@@ -28,7 +28,7 @@ proof fn rooms_are_the_same(truth: [Entry], entries: [Entry], until: Int) {
 
 // Whether it's the same as `really`, or else a "maybe" that doesn't have them in the wrong room.
 pub spec fn Whereabouts.allows_for(self, really: Whereabouts) -> Bool {
-  self == really or (self is :perhaps(room) and (really is :in_no_room or really == :inside(room)))
+  self == really or (self is :maybe(room) and (really is :in_no_room or really == :certain(room)))
 }
 
 pub proof fn whereabouts_allow_for_a_reading(
