@@ -28,7 +28,7 @@ pub fn exactly(minute: Minute) -> Time { between(minute, minute) }
 pub fn Time.is_exact(self) -> Bool { @earliest == @latest }
 
 // Whether it may have happened by then, and may not. By the latest minute it has.
-pub fn Time.is_unsettled_at(self, minute: Minute) -> Bool { @earliest <= minute < @latest }
+pub fn Time.is_pending_at(self, minute: Minute) -> Bool { @earliest <= minute < @latest }
 
 pub fn Time.text(self) -> Text {
   if @is_exact() { format(@earliest) } else { "{format(@earliest)}-{format(@latest)}" }

@@ -9,22 +9,21 @@ import ./trail { Room, Step }
 // The room could do without any `count` of these carers, all at the same time.
 pub data Offer { room: Room, count: Int, carers: List<Size> }
 
-// How all the rooms stood in one minute. Those in `doubtful` had someone to spare only if the gaps
-// in the log fell their way. `uncertain` has those of them in which someone was within a range.
+// How all the rooms stood in one minute.
 pub data Survey {
   offers: List<Offer>,
-  doubtful: List<Room>,
-  uncertain: List<Room>,
+  possible_lenders: List<Room>,  // these had nobody to spare for certain, but someone at best
+  times_uncertain: List<Room>,   // the possible lenders in which someone was within a range
   short: List<Room>,
   spare_at_best: Int,  // from all the rooms together
 }
 
 // Part of a shortfall in which nothing changed. `rivals` are the other rooms that may have needed
-// the carers on offer. Times are uncertain if someone was within a range in one of `doubtful`.
+// the carers on offer. Times are uncertain if someone was within a range in a possible lender.
 pub data Cover {
   staffing: Staffing,
   offers: List<Offer>,
-  doubtful: List<Room>,
+  possible_lenders: List<Room>,
   are_times_uncertain: Bool,
   rivals: List<Room>,
 }
@@ -77,13 +76,14 @@ pub spec fn spare_at_best(today: Day, minute: Minute, rooms: Int) -> Int {
 pub spec fn is_survey_of(today: Day, minute: Minute, found: Survey) -> Bool {
   are_the_offers(today, minute, found.offers)
     and found.spare_at_best == spare_at_best(today, minute, today.rooms.size)
-    and (every room in found.doubtful { room < today.rooms.size })
+    and (every room in found.possible_lenders { room < today.rooms.size })
     and every room in 0..today.rooms.size {
       staffing = today.staffing(room, minute)
       found.short.has(room) == (staffing.verdict() != :met)
-        and found.doubtful.has(room) == (staffing.spare() == 0 and staffing.may_have_spare())
-        and found.uncertain.has(room)
-          == (found.doubtful.has(room) and has_range(today, room, minute))
+        and found.possible_lenders.has(room)
+          == (staffing.spare() == 0 and staffing.spare_at_best() > 0)
+        and found.times_uncertain.has(room)
+          == (found.possible_lenders.has(room) and has_range(today, room, minute))
     }
 }
 
@@ -98,11 +98,11 @@ pub spec fn is_cover_of(today: Day, room: Room, minute: Minute, found: Cover) ->
     and are_the_offers(today, minute, found.offers)
     and (every offer in found.offers { offer.room != room })
     and found.are_times_uncertain
-      == (any other in found.doubtful { has_range(today, other, minute) })
+      == (any other in found.possible_lenders { has_range(today, other, minute) })
     and every other in 0..today.rooms.size {
       staffing = today.staffing(other, minute)
       if found.offers.is_empty() {
-        found.doubtful.has(other) == (other != room and staffing.may_have_spare())
+        found.possible_lenders.has(other) == (other != room and staffing.spare_at_best() > 0)
       } else {
         found.rivals.has(other) == (other != room and staffing.verdict() != :met)
       }
@@ -134,7 +134,14 @@ fn survey(today: Day, ranges: [Step], minute: Minute) -> Survey {
   proved require are_ranges_of(today, ranges)
   claim is_survey_of(today, minute, result)
 
-  var found = Survey { offers: [], doubtful: [], uncertain: [], short: [], spare_at_best: 0 }
+  var found = Survey {
+    offers: [],
+    possible_lenders: [],
+    times_uncertain: [],
+    short: [],
+    spare_at_best: 0,
+  }
+
   for room in 0..today.rooms.size {
     invariant found.spare_at_best == spare_at_best(today, minute, room)
     invariant every offer in found.offers { offer.room < room and is_safe(today, minute, offer) }
@@ -153,14 +160,15 @@ fn survey(today: Day, ranges: [Step], minute: Minute) -> Survey {
     }
 
     invariant every other: Room {
-      found.doubtful.has(other)
+      found.possible_lenders.has(other)
         == (other < room
           and today.staffing(other, minute).spare() == 0
-          and today.staffing(other, minute).may_have_spare())
+          and today.staffing(other, minute).spare_at_best() > 0)
     }
 
     invariant every other: Room {
-      found.uncertain.has(other) == (found.doubtful.has(other) and has_range(today, other, minute))
+      found.times_uncertain.has(other)
+        == (found.possible_lenders.has(other) and has_range(today, other, minute))
     }
 
     staffing = today.staffing(room, minute)
@@ -168,10 +176,10 @@ fn survey(today: Day, ranges: [Step], minute: Minute) -> Survey {
     if staffing.verdict() != :met { found.short.push(room) }
     if staffing.spare() > 0 {
       found.offers.push(offer_from(today, room, minute))
-    } else if staffing.may_have_spare() {
-      found.doubtful.push(room)
-      if ranges.any(step => step.room == room and step.entry.time.is_unsettled_at(minute)) {
-        found.uncertain.push(room)
+    } else if staffing.spare_at_best() > 0 {
+      found.possible_lenders.push(room)
+      if ranges.any(step => step.room == room and step.entry.time.is_pending_at(minute)) {
+        found.times_uncertain.push(room)
       }
     }
   }
@@ -194,13 +202,18 @@ fn cover_of(today: Day, room: Room, minute: Minute, found: Survey) -> Cover {
   proved require today.staffing(room, minute).verdict() != :met
   claim is_cover_of(today, room, minute, result)
 
-  Survey { offers, doubtful, uncertain, short, .. } = found
-  named: List<Room> = if offers.is_empty() { doubtful.filter(other => other != room) } else { [] }
+  Survey { offers, possible_lenders, times_uncertain, short, .. } = found
+  named: List<Room> = if offers.is_empty() {
+    possible_lenders.filter(other => other != room)
+  } else {
+    []
+  }
+
   Cover {
     staffing: today.staffing(room, minute),
     offers,
-    doubtful: named,
-    are_times_uncertain: named.any(other => uncertain.has(other)),
+    possible_lenders: named,
+    are_times_uncertain: named.any(other => times_uncertain.has(other)),
     rivals: if offers.is_empty() { [] } else { short.filter(other => other != room) },
   }
 }

@@ -16,8 +16,8 @@ pub data Move { carer: Size, from: Room, to: Room }
 // One minute's moves, and the rooms that too few carers were left for, even at best.
 data Plan { moves: List<Move>, too_few: List<Room> }
 
-// It's unsettled if too few carers were left for certain, but there were enough at best.
-pub type Outcome = covered(List<Move>) | unsettled | too_few
+// It's "can't tell" if too few carers were left for certain, but there were enough at best.
+pub type Outcome = covered(List<Move>) | cant_tell | too_few
 
 // Part of a definite shortfall in which the outcome stays the same.
 pub data Advice { room: Room, span: Span, outcome: Outcome }
@@ -190,17 +190,17 @@ fn Plan.outcome(self, room: Room) -> Outcome {
 
   arrivals = @moves.filter(move => move.to == room)
   if not arrivals.is_empty() { return :covered(arrivals) }
-  if @too_few.has(room) { :too_few } else { :unsettled }
+  if @too_few.has(room) { :too_few } else { :cant_tell }
 }
 
 // Whether, in each of its minutes, it has what was planned for its room.
-spec fn Advice.follows(self, by_minute: [Plan]) -> Bool {
+spec fn Advice.is_as_planned(self, by_minute: [Plan]) -> Bool {
   @span.from < @span.until <= by_minute.size
     and every minute in @span.from..@span.until { @outcome == by_minute[minute].outcome(@room) }
 }
 
 fn advice_for(shortfall: Shortfall, by_minute: [Plan]) -> List<Advice> {
-  claim every advice in result { advice.follows(by_minute) }
+  claim every advice in result { advice.is_as_planned(by_minute) }
 
   start = shortfall.span.from
   outcomes = List.filled_by(shortfall.span.size(), offset => {
@@ -224,7 +224,7 @@ pub fn advise(today: Day, surveys: [Survey], listed: [Shortfall]) -> List<Advice
     surveys,
     listed.filter(each => each.verdict is :definite),
   ) returns by_minute {
-    every advice in result { advice.follows(by_minute) }
+    every advice in result { advice.is_as_planned(by_minute) }
   }
 
   definite = listed.filter(shortfall => shortfall.verdict is :definite)

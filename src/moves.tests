@@ -1,13 +1,13 @@
 import ./findings
 import ./sample { day_of }
 
-// An unsettled span ends in a question mark, and one with too few carers in nothing.
+// A "can't tell" span ends in a question mark, and one with too few carers in nothing.
 fn advice_on(entries: Str) -> List<Text> {
   today = day_of(entries)
   advise(today, cover.surveys(today), findings.of(today).shortfalls).map(advice => {
     words: Text = match advice.outcome {
       :covered(moves) => moves.map(move => " {today.people[move.carer].name}").join("")
-      :unsettled => " ?"
+      :cant_tell => " ?"
       :too_few => ""
     }
 
@@ -98,7 +98,7 @@ test "carers who are named for an earlier shortfall aren't left, even at best" {
     == ["Toddlers 08:00-08:20: Malar", "Babies 08:05-08:10:", "Babies 08:10-08:20: ?"]
 }
 
-test "an unsettled shortfall holds nobody back, and a later one's carers still count for it" {
+test "a `can't tell` shortfall holds nobody back, and a later one's carers still count for it" {
   expect advice_on("""
     07:00 arrive Garden: Malar
     07:00-08:30 arrive Garden: Devi

@@ -121,8 +121,6 @@ pub fn Staffing.lack(self) -> Int { max(@needed.most - @carers.least, 0) }
 pub fn Staffing.spare_at_best(self) -> Int { max(@carers.most - @needed.least, 0) }
 pub fn Staffing.lack_at_best(self) -> Int { max(@needed.least - @carers.most, 0) }
 
-pub fn Staffing.may_have_spare(self) -> Bool { @carers.most > @needed.least }
-
 proof fn truth_is_in_range(rule: Rule, occupants: [Occupant], stayed: Set<Size>) {
   spec certain = occupants.filter(one => one.presence is :certain)
   spec present = really_present(occupants, stayed)

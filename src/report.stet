@@ -109,7 +109,7 @@ fn shortfall_section(today: Day, surveys: [cover.Survey], shortfall: Shortfall) 
   Shortfall { room, span, verdict } = shortfall
   length = span.size().with_noun("minute")
   var text = "\n{today.rooms[room]}, {span_text(span)} ({length}): {verdict.name} shortfall\n"
-  lead = cause_lead(shortfall.follows(today))
+  lead = cause_lead(shortfall.verdict_before(today))
   for cause in changes.describe(today, room, span.from, shortfall.causes(today)) {
     text.add("  {lead}: {cause}\n")
   }
@@ -127,9 +127,9 @@ fn cover_row(today: Day, room: Room, stretch: cover.Stretch) -> List<Text> {
 
 fn cover_text(today: Day, found: cover.Cover) -> Text {
   if found.offers.is_empty() {
-    if found.doubtful.is_empty() { return "nobody" }
+    if found.possible_lenders.is_empty() { return "nobody" }
     why = if found.are_times_uncertain { "times uncertain" } else { "records missing" }
-    return "nobody for certain ({why} in {room_names(today, found.doubtful)})"
+    return "nobody for certain ({why} in {room_names(today, found.possible_lenders)})"
   }
 
   offers = found.offers.map(offer => offer_text(today, offer)).join("; ")
@@ -145,7 +145,7 @@ fn offer_text(today: Day, offer: cover.Offer) -> Text {
 
 fn room_names(today: Day, rooms: [Room]) -> Text { rooms.map(room => today.rooms[room]).join(", ") }
 
-table cause_lead(follows: ratios.Verdict) -> Str {
+table cause_lead(verdict_before: ratios.Verdict) -> Str {
   :met      => "Began when"
   :possible => "Became definite when"
   :definite => "No longer definite when"
@@ -163,9 +163,9 @@ fn moves_section(today: Day, all_advice: [Advice]) -> Text {
   total = all_advice.sum(advice => advice.span.size())
   covered = minutes_where(all_advice, outcome => outcome is :covered(_))
   text.add("  Minutes covered by these moves: {covered.with_commas()} of {total.with_commas()}\n")
-  unsettled = minutes_where(all_advice, outcome => outcome is :unsettled)
-  if unsettled > 0 {
-    text.add("  Minutes that the log can't settle: {unsettled.with_commas()}\n")
+  cant_tell = minutes_where(all_advice, outcome => outcome is :cant_tell)
+  if cant_tell > 0 {
+    text.add("  Minutes that the log can't settle: {cant_tell.with_commas()}\n")
   }
 
   text
@@ -179,7 +179,7 @@ fn moves_text(today: Day, advice: Advice) -> Text {
   match advice.outcome {
     :covered(chosen) =>
       chosen.map(move => "{today.people[move.carer].name} from {today.rooms[move.from]}").join(", ")
-    :unsettled => "can't tell (records missing or times uncertain)"
+    :cant_tell => "can't tell (records missing or times uncertain)"
     :too_few => "too few spare carers"
   }
 }

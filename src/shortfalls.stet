@@ -38,7 +38,7 @@ pub fn in_room(today: Day, room: Room) -> List<Shortfall> {
 }
 
 // The room's verdict in the minute before the shortfall. Every room is empty before the day starts.
-pub fn Shortfall.follows(self, today: Day) -> Verdict {
+pub fn Shortfall.verdict_before(self, today: Day) -> Verdict {
   if @span.from == 0 { :met } else { today.staffing(@room, @span.from - 1).verdict() }
 }
 
@@ -63,12 +63,17 @@ pub fn Shortfall.causes(self, today: Day) -> List<Change> {
   claim every change: Change {
     result.has(change)
       == (change.is_of(today, @room, @span.from)
-        and can_cause(@follows(today), @verdict, today.people[change.person].is_carer(), change))
+        and can_cause(
+          @verdict_before(today),
+          @verdict,
+          today.people[change.person].is_carer(),
+          change,
+        ))
   }
 
   claim if today.staffing(@room, @span.from) returns _ { not result.is_empty() }
 
-  previous = @follows(today)
+  previous = @verdict_before(today)
   proof something_began_it(self, today)
   changes.at(today, @room, @span.from).filter(change => {
     is_carer = today.people[change.person].is_carer()

@@ -167,23 +167,24 @@ pub fn causes_at(acted: Acted, room: Str, minute: Int) -> List<Actor> {
 }
 
 pub fn spare_text(acted: Acted, room: Str, minute: Int) -> Text {
-  var offers = List<Text>(), doubtful = List<Text>(), rivals = List<Text>()
+  var offers = List<Text>(), possible_lenders = List<Text>(), rivals = List<Text>()
   for other in room_names.filter(name => name != room) {
     view = view_of(acted, other, minute)
     count = carers_in(view.certain) - view.needed(view.possible)
     names = view.certain.filter(actor => actor.is_carer()).map(actor => actor.label)
     choice = if count < names.size { "any {count} of " } else { "" }
     if count > 0 { offers.push("{other}: {choice}{names.join(", ")}") }
-    if carers_in(view.possible) > view.needed(view.certain) { doubtful.push(other) }
+    if carers_in(view.possible) > view.needed(view.certain) { possible_lenders.push(other) }
     if count < 0 { rivals.push(other) }
   }
 
-  if doubtful.is_empty() { return "nobody" }
+  if possible_lenders.is_empty() { return "nobody" }
   if offers.is_empty() {
-    is_uncertain =
-      doubtful.any(other => Actor.all.any(actor => acted.is_within_range(actor, other, minute)))
+    is_uncertain = possible_lenders.any(
+      other => Actor.all.any(actor => acted.is_within_range(actor, other, minute))
+    )
     why = if is_uncertain { "times uncertain" } else { "records missing" }
-    return "nobody for certain ({why} in {doubtful.join(", ")})"
+    return "nobody for certain ({why} in {possible_lenders.join(", ")})"
   }
 
   offers.join("; ")
@@ -236,7 +237,7 @@ pub fn moves_in(acted: Acted, definite: [printed.Shortfall], minute: Int) -> Lis
 }
 
 pub fn moves_section(acted: Acted, definite: [printed.Shortfall]) -> Text {
-  var text = "\nMOVES THAT WOULD HAVE HELPED\n", covered = 0, unsettled = 0, total = 0
+  var text = "\nMOVES THAT WOULD HAVE HELPED\n", covered = 0, cant_tell_minutes = 0, total = 0
   if definite.is_empty() { return text + "  No definite shortfalls.\n" }
   for at, shortfall in definite {
     printed.Shortfall { room, span, .. } = shortfall
@@ -248,11 +249,11 @@ pub fn moves_section(acted: Acted, definite: [printed.Shortfall]) -> Text {
     }
 
     covered += words.count(each => each.contains(" from "))
-    unsettled += words.count(each => each == cant_tell)
+    cant_tell_minutes += words.count(each => each == cant_tell)
     total += words.size
   }
 
   text.add("  Minutes covered by these moves: {covered} of {total}\n")
-  if unsettled == 0 { return text }
-  text + "  Minutes that the log can't settle: {unsettled.with_commas()}\n"
+  if cant_tell_minutes == 0 { return text }
+  text + "  Minutes that the log can't settle: {cant_tell_minutes.with_commas()}\n"
 }

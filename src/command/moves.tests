@@ -281,7 +281,7 @@ test "--moves doesn't blame a missing record on too few carers" {
   expect_moves(usual_register(), "{four_babies}\n07:00 arrive Toddlers: Devi", lines.lines())
 }
 
-test "--moves counts the unsettled minutes for each room, even if they hang on one carer" {
+test "--moves counts the `can't tell` minutes for each room, even if they hang on one carer" {
   log = """
     date: 2027-01-07
     00:00-20:00 arrive Preschool: Selvi

@@ -7,7 +7,7 @@ proof fn something_began_it(shortfall: Shortfall, today: Day) {
   spec room = shortfall.room
   spec from = shortfall.span.from
   claim if today.staffing(room, from) returns _ {
-    if shortfall.follows(today) returns previous {
+    if shortfall.verdict_before(today) returns previous {
       any person in 0..today.people.size {
         can_cause(
           previous,
@@ -22,7 +22,7 @@ proof fn something_began_it(shortfall: Shortfall, today: Day) {
   spec before = if from == 0 { [] } else { today.occupants(room, from - 1) }
   spec after = today.occupants(room, from)
   if today.staffing(room, from) returns _ {
-    if shortfall.follows(today) returns previous {
+    if shortfall.verdict_before(today) returns previous {
       prove previous == ratios.staffing(today.rule, before).verdict()
       prove shortfall.verdict == ratios.staffing(today.rule, after).verdict()
       prove every one in before {
