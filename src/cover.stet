@@ -234,19 +234,7 @@ pub fn stretches(today: Day, by_minute: [Survey], shortfall: Shortfall) -> List<
     cover_of(today, shortfall.room, start + offset, by_minute[start + offset])
   })
 
-  found = spans.of(covers).map(span => Stretch {
-    span: Span { from: start + span.from, until: start + span.until },
-    cover: covers[span.from],
-  })
-
-  prove every minute in start..shortfall.span.until {
-    any stretch in found { stretch.span.from <= minute < stretch.span.until }
-  } by {
-    // The minute has a place in `covers`, so one of the spans has it.
-    prove covers[minute - start].staffing == today.staffing(shortfall.room, minute)
-  }
-
-  found
+  spans.runs(covers, start).map(run => Stretch { span: run.span, cover: run.value })
 }
 
 // Whoever stayed, a room that lends the carers on offer still has enough.

@@ -207,11 +207,8 @@ fn advice_for(shortfall: Shortfall, by_minute: [Plan]) -> List<Advice> {
     by_minute[start + offset].outcome(shortfall.room)
   })
 
-  spans.of(outcomes).map(span => Advice {
-    room: shortfall.room,
-    span: Span { from: start + span.from, until: start + span.until },
-    outcome: outcomes[span.from],
-  })
+  spans.runs(outcomes, start)
+    .map(run => Advice { room: shortfall.room, span: run.span, outcome: run.value })
 }
 
 // Goes through the definite shortfalls among those listed. The earlier in the list choose first.

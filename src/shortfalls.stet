@@ -32,8 +32,8 @@ pub fn in_room(today: Day, room: Room) -> List<Shortfall> {
   }
 
   verdicts = List.filled_by(minutes_in_day, minute => today.staffing(room, minute).verdict())
-  spans.of(verdicts)
-    .map(span => Shortfall { room, span, verdict: verdicts[span.from] })
+  spans.runs(verdicts, start: 0)
+    .map(run => Shortfall { room, span: run.span, verdict: run.value })
     .filter(shortfall => shortfall.verdict != :met)
 }
 

@@ -5,30 +5,36 @@ pub data Span { from: Size, until: Size }
 
 pub fn Span.size(self) -> Int { @until - @from }
 
-pub fn of<T: Equal>(values: [T]) -> List<Span> {
-  claim every span in result { span.from < span.until <= values.size }
-  claim every span in result {
-    every at in span.from..span.until { values[at] == values[span.from] }
+// A span, and the value that each of its minutes has.
+pub data Run<T> { span: Span, value: T }
+
+// The first value is for the minute `start`.
+pub fn runs<T: Equal + Copy>(values: [T], start: Size) -> List<Run<T>> {
+  spec end = start + values.size
+  claim every run in result { start <= run.span.from < run.span.until <= end }
+  claim every run in result {
+    every minute in run.span.from..run.span.until { values[minute - start] == run.value }
   }
 
   // No span could be longer.
-  claim every span in result {
-    (span.from == 0 or values[span.from - 1] != values[span.from])
-      and (span.until == values.size or values[span.until] != values[span.from])
+  claim every run in result {
+    (run.span.from == start or values[run.span.from - 1 - start] != run.value)
+      and (run.span.until == end or values[run.span.until - start] != run.value)
   }
 
-  claim every at in 0..values.size {
-    any span in result { span.from <= at < span.until }
+  claim every minute in start..end {
+    any run in result { run.span.from <= minute < run.span.until }
   }
 
-  var found = List<Span>(), from: Size = 0
+  var found = List<Run<T>>(), from: Size = 0
   for at in 0..values.size {
-    invariant every done in 0..from {
-      any span in found { span.from <= done < span.until }
+    invariant every done in start..start + from {
+      any run in found { run.span.from <= done < run.span.until }
     }
 
     if at + 1 == values.size or values[at + 1] != values[from] {
-      found.push(Span { from, until: at + 1 })
+      span = Span { from: start + from, until: start + at + 1 }
+      found.push(Run { span, value: values[from] })
       from = at + 1
     }
   }
@@ -36,5 +42,7 @@ pub fn of<T: Equal>(values: [T]) -> List<Span> {
   found
 }
 
-expect of([7, 7, 8, 7]).map(span => (span.from, span.until)) == [(0, 2), (2, 3), (3, 4)]
-expect of(List<Int>()).is_empty()
+expect runs([7, 7, 8, 7], 60).map(run => (run.span.from, run.span.until, run.value))
+  == [(60, 62, 7), (62, 63, 8), (63, 64, 7)]
+
+expect runs(List<Int>(), 0).is_empty()
