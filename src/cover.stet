@@ -226,7 +226,7 @@ pub fn stretches(today: Day, by_minute: [Survey], shortfall: Shortfall) -> List<
   }
 
   claim every minute in shortfall.span.from..shortfall.span.until {
-    any stretch in result { stretch.span.from <= minute < stretch.span.until }
+    any stretch in result { stretch.span.includes(minute) }
   }
 
   start = shortfall.span.from

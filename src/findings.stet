@@ -61,9 +61,7 @@ pub fn of(today: Day) -> Findings {
   claim every room in 0..today.rooms.size {
     every minute in 0..clock.minutes_in_day {
       if today.staffing(room, minute).verdict() != :met {
-        any listed in result.shortfalls {
-          listed.room == room and listed.span.from <= minute < listed.span.until
-        }
+        any listed in result.shortfalls { listed.includes(room, minute) }
       }
     }
   }

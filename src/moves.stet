@@ -43,7 +43,7 @@ pub spec fn are_sound(today: Day, minute: Minute, moves: [Move]) -> Bool {
 spec fn Plan.justifies_too_few(self, today: Day, minute: Minute, definite: [Shortfall]) -> Bool {
   every room in @too_few {
     any turn, shortfall in definite {
-      includes(shortfall, room, minute)
+      shortfall.includes(room, minute)
         and are_too_few(today, minute, room, named_for(definite[..turn], minute, @moves))
     }
   }
@@ -57,11 +57,7 @@ spec fn are_too_few(today: Day, minute: Minute, room: Room, named: Int) -> Bool 
 
 // How many of a minute's moves are for those shortfalls.
 spec fn named_for(earlier: [Shortfall], minute: Minute, moves: [Move]) -> Int {
-  moves.count(move => earlier.any(shortfall => includes(shortfall, move.to, minute)))
-}
-
-spec fn includes(shortfall: Shortfall, room: Room, minute: Minute) -> Bool {
-  shortfall.room == room and shortfall.span.from <= minute < shortfall.span.until
+  moves.count(move => earlier.any(shortfall => shortfall.includes(move.to, minute)))
 }
 
 // As many from each room as it offers, so they can all go at once. They're in the register's order.
@@ -103,8 +99,7 @@ fn in_minute(today: Day, minute: Minute, survey: Survey, definite: [Shortfall]) 
 
   // A room only goes without if the spare carers whom no other room took are too few for it.
   claim every shortfall in definite {
-    if shortfall.span.from <= minute < shortfall.span.until
-        and not result.moves.any(move => move.to == shortfall.room) {
+    if shortfall.span.includes(minute) and not result.moves.any(move => move.to == shortfall.room) {
       lack = today.staffing(shortfall.room, minute).lack()
       lack == 0 or lack > survey.offers.sum(offer => offer.count) - result.moves.size
     }
@@ -114,20 +109,19 @@ fn in_minute(today: Day, minute: Minute, survey: Survey, definite: [Shortfall]) 
   var moves = List<Move>(), too_few = List<Room>()
   for turn, shortfall in definite {
     invariant every done in definite[..turn] {
-      if done.span.from <= minute < done.span.until
-          and not moves.any(move => move.to == done.room) {
+      if done.span.includes(minute) and not moves.any(move => move.to == done.room) {
         today.staffing(done.room, minute).lack() == 0
           or today.staffing(done.room, minute).lack() > spares.size - moves.size
       }
     }
 
     invariant every move in moves {
-      any done in definite[..turn] { includes(done, move.to, minute) }
+      any done in definite[..turn] { done.includes(move.to, minute) }
     }
 
     invariant every room in too_few {
       any done in 0..turn {
-        includes(definite[done], room, minute)
+        definite[done].includes(room, minute)
           and are_too_few(today, minute, room, named_for(definite[..done], minute, moves))
       }
     }
@@ -142,7 +136,7 @@ fn in_minute(today: Day, minute: Minute, survey: Survey, definite: [Shortfall]) 
       arrivals == 0 or arrivals >= today.staffing(room, minute).lack()
     }
 
-    if not shortfall.span.from <= minute < shortfall.span.until { continue }
+    if not shortfall.span.has(minute) { continue }
     staffing = today.staffing(shortfall.room, minute)
     lack = staffing.lack()
     left = spares[moves.size..]

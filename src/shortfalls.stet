@@ -23,11 +23,15 @@ pub spec fn Shortfall.is_of(self, today: Day) -> Bool {
     }
 }
 
+pub spec fn Shortfall.includes(self, room: Int, minute: Int) -> Bool {
+  @room == room and @span.includes(minute)
+}
+
 pub fn in_room(today: Day, room: Room) -> List<Shortfall> {
   claim every shortfall in result { shortfall.room == room and shortfall.is_of(today) }
   claim every minute in 0..minutes_in_day {
     if today.staffing(room, minute).verdict() != :met {
-      any shortfall in result { shortfall.span.from <= minute < shortfall.span.until }
+      any shortfall in result { shortfall.span.includes(minute) }
     }
   }
 

@@ -5,6 +5,10 @@ pub data Span { from: Size, until: Size }
 
 pub fn Span.size(self) -> Int { @until - @from }
 
+// Code uses `has` and claims use `includes`, so that one slip can't change both.
+pub fn Span.has(self, minute: Int) -> Bool { @from <= minute < @until }
+pub spec fn Span.includes(self, minute: Int) -> Bool { @from <= minute < @until }
+
 // A span, and the value that each of its minutes has.
 pub data Run<T> { span: Span, value: T }
 
@@ -23,13 +27,13 @@ pub fn runs<T: Equal + Copy>(values: [T], start: Size) -> List<Run<T>> {
   }
 
   claim every minute in start..end {
-    any run in result { run.span.from <= minute < run.span.until }
+    any run in result { run.span.includes(minute) }
   }
 
   var found = List<Run<T>>(), from: Size = 0
   for at in 0..values.size {
     invariant every done in start..start + from {
-      any run in found { run.span.from <= done < run.span.until }
+      any run in found { run.span.includes(done) }
     }
 
     if at + 1 == values.size or values[at + 1] != values[from] {

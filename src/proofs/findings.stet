@@ -26,9 +26,7 @@ pub proof fn shortfalls_hold_for_any_reading(
 
   claim if truth.staffing(room, minute) returns really and today.staffing(room, minute) returns _ {
     every listed in of(today).shortfalls {
-      if listed.verdict is :definite
-          and listed.room == room
-          and listed.span.from <= minute < listed.span.until {
+      if listed.verdict is :definite and listed.includes(room, minute) {
         really.verdict() is :definite
       }
     }
@@ -36,9 +34,7 @@ pub proof fn shortfalls_hold_for_any_reading(
 
   claim if truth.staffing(room, minute).verdict() != :met
       and today.staffing(room, minute) returns _ {
-    any listed in of(today).shortfalls {
-      listed.room == room and listed.span.from <= minute < listed.span.until
-    }
+    any listed in of(today).shortfalls { listed.includes(room, minute) }
   }
 
   counts_allow_for_any_reading(truth, today, room, minute)
