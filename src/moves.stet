@@ -5,7 +5,7 @@ import ./clock { Minute, minutes_in_day }
 import ./cover { Offer, Survey }
 import ./day { Day }
 import ./findings
-import ./ratios { Occupant }
+import ./ratios { Occupant, Staffing }
 import ./shortfalls { Shortfall }
 import ./spans { Span }
 import ./trail { Room }
@@ -13,8 +13,8 @@ import ./trail { Room }
 data Spare { carer: Size, from: Room }
 pub data Move { carer: Size, from: Room, to: Room }
 
-// One minute's moves, and the rooms that too few carers were left for, even at best.
-data Plan { moves: List<Move>, too_few: List<Room> }
+// One minute's moves, and the short rooms that get none, by the reason.
+data Plan { moves: List<Move>, cant_tell: List<Room>, too_few: List<Room> }
 
 // It's "can't tell" if too few carers were left for certain, but there were enough at best.
 pub type Outcome = covered(List<Move>) | cant_tell | too_few
@@ -91,8 +91,19 @@ fn spare_carers(today: Day, minute: Minute, offers: [Offer]) -> List<Spare> {
   spares.sorted_by(spare => spare.carer)
 }
 
-// The rooms that are short in one minute share its spare carers, since nobody can go to two. Each
-// in turn takes all that it lacks from those who are left, or else takes none.
+// A short room takes all that it lacks from the spare carers who are left, or else takes none.
+fn outcome_for(room: Room, staffing: Staffing, left: [Spare], left_at_best: Int) -> Outcome {
+  lack = staffing.lack()
+  if lack <= left.size {
+    :covered(left[..lack].map(spare => Move { carer: spare.carer, from: spare.from, to: room }))
+  } else if staffing.lack_at_best() <= left_at_best {
+    :cant_tell
+  } else {
+    :too_few
+  }
+}
+
+// A minute's short rooms take turns at its spare carers, since nobody can go to two.
 fn in_minute(today: Day, minute: Minute, survey: Survey, definite: [Shortfall]) -> Plan {
   proved require cover.is_survey_of(today, minute, survey)
   claim are_sound(today, minute, result.moves), result.justifies_too_few(today, minute, definite)
@@ -106,7 +117,7 @@ fn in_minute(today: Day, minute: Minute, survey: Survey, definite: [Shortfall]) 
   }
 
   spares = spare_carers(today, minute, survey.offers)
-  var moves = List<Move>(), too_few = List<Room>()
+  var moves = List<Move>(), cant_tell = List<Room>(), too_few = List<Room>()
   for turn, shortfall in definite {
     invariant every done in definite[..turn] {
       if done.span.includes(minute) and not moves.any(move => move.to == done.room) {
@@ -137,23 +148,15 @@ fn in_minute(today: Day, minute: Minute, survey: Survey, definite: [Shortfall]) 
     }
 
     if not shortfall.span.has(minute) { continue }
-    staffing = today.staffing(shortfall.room, minute)
-    lack = staffing.lack()
-    left = spares[moves.size..]
-    if lack > left.size {
-      // A room that's definitely short adds nothing to the survey's total.
-      if staffing.lack_at_best() > survey.spare_at_best - moves.size {
-        too_few.push(shortfall.room)
-      }
+    room = shortfall.room
 
-      continue
+    // The room is definitely short, so none of the survey's total is its own.
+    left_at_best = survey.spare_at_best - moves.size
+    match outcome_for(room, today.staffing(room, minute), spares[moves.size..], left_at_best) {
+      :covered(arrivals) => moves.append(arrivals)
+      :cant_tell => cant_tell.push(room)
+      :too_few => too_few.push(room)
     }
-
-    moves.append(left[..lack].map(spare => Move {
-      carer: spare.carer,
-      from: spare.from,
-      to: shortfall.room,
-    }))
   }
 
   prove every move in moves {
@@ -162,7 +165,7 @@ fn in_minute(today: Day, minute: Minute, survey: Survey, definite: [Shortfall]) 
     no_more_move_than_are_spare(moves, spares, move.from)
   }
 
-  Plan { moves, too_few }
+  Plan { moves, cant_tell, too_few }
 }
 
 // Has a plan for each minute of the day.
@@ -177,14 +180,18 @@ fn plan(today: Day, surveys: [Survey], definite: [Shortfall]) -> List<Plan> {
   List.filled_by(minutes_in_day, minute => in_minute(today, minute, surveys[minute], definite))
 }
 
-fn Plan.outcome(self, room: Room) -> Outcome {
-  claim (result is :covered(_)) == @moves.any(move => move.to == room)
-  claim if result is :covered(moves) { moves == @moves.filter(move => move.to == room) }
-  claim if result is :too_few { @too_few.has(room) }
+// It's none for a room that isn't definitely short.
+fn Plan.outcome(self, room: Room) -> Outcome? {
+  claim (result is some(:covered(_))) == @moves.any(move => move.to == room)
+  claim if result is some(:covered(moves)) { moves == @moves.filter(move => move.to == room) }
+  claim if result is some(:cant_tell) { @cant_tell.has(room) }
+  claim if result is some(:too_few) { @too_few.has(room) }
 
   arrivals = @moves.filter(move => move.to == room)
   if not arrivals.is_empty() { return :covered(arrivals) }
-  if @too_few.has(room) { :too_few } else { :cant_tell }
+  if @cant_tell.has(room) { return :cant_tell }
+  if @too_few.has(room) { return :too_few }
+  none
 }
 
 // Whether, in each of its minutes, it has what was planned for its room.
@@ -198,7 +205,7 @@ fn advice_for(shortfall: Shortfall, by_minute: [Plan]) -> List<Advice> {
 
   start = shortfall.span.from
   outcomes = List.filled_by(shortfall.span.size(), offset => {
-    by_minute[start + offset].outcome(shortfall.room)
+    by_minute[start + offset].outcome(shortfall.room) else panic("each short room had a turn")
   })
 
   spans.runs(outcomes, start)
