@@ -19,7 +19,11 @@ table Verb | is_for_carers: Bool | is_for_children: Bool {
   pickup   | false               | true
 }
 
-// A line of the log other than its date. The entry is about each of the people named.
+// What a line of the log says. A date's line is kept unread, since a second one is refused for
+// being the second, however it's written.
+type Statement = date(line: Str) | event(Event)
+
+// The entry is about each of the people named.
 data Event { verb: Verb, entry: Entry, names: List<Str> }
 
 // `entries` has a list for each member of the register, in the order typed.
@@ -27,12 +31,14 @@ type Logbook { date: time.Date? = none, entries: List<List<Entry>> }
 
 // Whether the line has that entry, and names that member.
 pub spec fn says(creche: Register, line: typed.Line, member: Int, entry: Entry) -> Bool {
-  not is_date(line)
-    and if read_event(creche, line) returns event {
-      event.entry == entry and any name in event.names { is_name_of(creche, name, member) }
-    } else {
-      false
-    }
+  event_on(creche, line) is some(event)
+    and event.entry == entry
+    and any name in event.names { is_name_of(creche, name, member) }
+}
+
+spec fn event_on(creche: Register, line: typed.Line) -> Event? {
+  if read_line(creche, line) returns statement and statement is :event(event) { return event }
+  none
 }
 
 spec fn is_name_of(creche: Register, name: Str, member: Int) -> Bool {
@@ -41,23 +47,18 @@ spec fn is_name_of(creche: Register, name: Str, member: Int) -> Bool {
 
 // Whether the line is a date, or else an event whose names are all in the register.
 spec fn is_understood(creche: Register, line: typed.Line) -> Bool {
-  is_date(line)
-    or if read_event(creche, line) returns event {
-      every name in event.names { creche.find_member(name) returns _ }
-    } else {
-      false
-    }
+  if event_on(creche, line) is some(event) {
+    every name in event.names { creche.find_member(name) returns _ }
+  } else {
+    read_line(creche, line) returns _
+  }
 }
 
 // Whether the line is an event from before the crèche opens.
 spec fn is_early(creche: Register, line: typed.Line) -> Bool {
-  not is_date(line)
-    and creche.opens is some(opening)
-    and if read_event(creche, line) returns event {
-      event.entry.time.earliest < opening
-    } else {
-      false
-    }
+  creche.opens is some(opening)
+    and event_on(creche, line) is some(event)
+    and event.entry.time.earliest < opening
 }
 
 // Whether `person` is that member of the register, with just the entries that the lines give them.
@@ -257,15 +258,16 @@ fn read(creche: Register, lines: [typed.Line]) -> Logbook {
   log
 }
 
-spec fn Logbook.ends_by(self, line: Int) -> Bool {
+// Whether each member's entries are in the order typed, and none is from a later line than this.
+spec fn Logbook.is_typed_up_to(self, line: Int) -> Bool {
   every entries in @entries {
-    every entry in entries { entry.line <= line }
+    trail.are_as_typed(entries) and every entry in entries { entry.line <= line }
   }
 }
 
 fn Logbook.add_line(edit self, creche: Register, line: typed.Line) {
-  proved require @ends_by(line.number), every entries in @entries { trail.are_as_typed(entries) }
-  claim @ends_by(line.number), every entries in @entries { trail.are_as_typed(entries) }
+  proved require @is_typed_up_to(line.number)
+  claim @is_typed_up_to(line.number)
   claim @entries.size == (old @entries).size
   claim if succeeds { is_understood(creche, line) and not is_early(creche, line) }
   claim if succeeds {
@@ -277,22 +279,50 @@ fn Logbook.add_line(edit self, creche: Register, line: typed.Line) {
     }
   }
 
-  typed.refuse_stray_hash(line.text)
-  if is_date(line) {
-    if @date is not none {
-      fail mistake("a log covers one day, and this one already has a date")
+  match read_line(creche, line) {
+    :date(text) => @set_date(text)
+    :event(event) => {
+      refuse_before_opening(creche, event.entry.time.earliest)
+      @add_event(creche, event)
     }
+  }
+}
 
-    @date = typed.date(typed.split(line.text).1)
-    return
+fn Logbook.set_date(edit self, line: Str) {
+  if @date is not none {
+    fail mistake("a log covers one day, and this one already has a date")
   }
 
-  event = read_event(creche, line)
-  if creche.opens is some(opening) and event.entry.time.earliest < opening {
-    start = clock.format(event.entry.time.earliest)
+  @date = typed.date(typed.split(line).1)
+}
+
+fn refuse_before_opening(creche: Register, minute: clock.Minute) {
+  if creche.opens is some(opening) and minute < opening {
     fail mistake(
-      "{start} is before the crèche opens at {clock.format(opening)}: is it on the 24-hour clock?"
+      "{clock.format(minute)} is before the crèche opens at {clock.format(opening)}: "
+        + "is it on the 24-hour clock?"
     )
+  }
+}
+
+// Gives the event's entry to each of the people whom it names.
+fn Logbook.add_event(edit self, creche: Register, event: Event) {
+  proved require @is_typed_up_to(event.entry.line)
+  claim @is_typed_up_to(event.entry.line)
+  claim @entries.size == (old @entries).size
+  claim if succeeds {
+    every name in event.names { creche.find_member(name) returns _ }
+  }
+
+  claim if succeeds {
+    every member, entries in @entries {
+      every entry: Entry {
+        entries.has(entry)
+          == ((old @entries)[member].has(entry)
+            or (entry == event.entry
+              and any name in event.names { is_name_of(creche, name, member) }))
+      }
+    }
   }
 
   for at, name in event.names {
@@ -312,13 +342,19 @@ fn Logbook.add_line(edit self, creche: Register, line: typed.Line) {
   }
 }
 
-fn is_date(line: typed.Line) -> Bool { line.text.cut(':').0.trim().equals_no_case_ascii("date") }
+fn read_line(creche: Register, line: typed.Line) -> Statement {
+  claim if succeeds and result is :event(event) { event.entry.line == line.number }
+
+  text = line.text()
+  is_date = text.cut(':').0.trim().equals_no_case_ascii("date")
+  if is_date { :date(text) } else { :event(read_event(creche, text, line.number)) }
+}
 
 // Reads `TIME VERB ROOM: NAME, NAME`, where some verbs take no room, and some no range for TIME.
-fn read_event(creche: Register, line: typed.Line) -> Event {
-  claim if succeeds { result.entry.line == line.number }
+fn read_event(creche: Register, text: Str, line: Size) -> Event {
+  claim if succeeds { result.entry.line == line }
 
-  (first_word, rest) = line.text.cut(' ')
+  (first_word, rest) = text.cut(' ')
   when = typed.time_or_range(first_word)
   (head, names) = typed.split(rest else "")
   (word, room_name) = head.cut(' ')
@@ -330,7 +366,7 @@ fn read_event(creche: Register, line: typed.Line) -> Event {
     fail mistake("{verb.name} needs an exact time, not a range")
   }
 
-  Event { verb, entry: Entry { time: when, action, line: line.number }, names: typed.names(names) }
+  Event { verb, entry: Entry { time: when, action, line }, names: typed.names(names) }
 }
 
 fn Verb.action(self, room: Room?) -> Action {

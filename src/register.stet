@@ -74,8 +74,7 @@ fn stricter_for_older(bands: [Band]) -> List<Problem> {
 }
 
 fn Register.add_line(edit self, line: typed.Line) {
-  typed.refuse_stray_hash(line.text)
-  (head, value) = typed.split(line.text)
+  (head, value) = typed.split(line.text())
   lower_head = head.lower_ascii()
   match lower_head.words().list()[..] {
     ["room"] | ["rooms"] => for name in typed.names(value) { @add_room(name) }

@@ -12,8 +12,21 @@ pub data Problem { line: Size?, message: Text }
 // Everything that's wrong with a file, so that it can all be mended at once.
 pub data Problems { all: List<Problem> }
 
-// `text` has no comment, and single spaces between its words. A # that starts no comment is kept.
-pub data Line { number: Size, text: Text }
+// `content` is private, so that a reader can only get it from `text`, which checks it.
+pub type Line { pub readonly number: Size, content: Text }
+
+// Returns the line with no comment, and single spaces between its words. A # that's still in it may
+// have been meant as a comment or as part of a name, so it's taken as neither.
+pub fn Line.text(self) -> Str {
+  if @content.has('#') {
+    fail mistake(
+      "a name or an entry can't have a # in it. "
+        + "To start a comment, put # first on its line, or leave a space on each side of it"
+    )
+  }
+
+  @content
+}
 
 pub fn mistake(message: Str) -> Mistake { Mistake { message } }
 
@@ -27,7 +40,7 @@ pub fn lines(text: Str) -> List<Line> {
   claim every at, line in numbered_lines(text) {
     every piece in shown_lines(line) {
       content(piece).is_empty()
-        or any kept in result { kept.number == at + 1 and kept.text == content(piece) }
+        or any kept in result { kept.number == at + 1 and kept.content == content(piece) }
     }
   }
 
@@ -35,7 +48,7 @@ pub fn lines(text: Str) -> List<Line> {
   for at, line in numbered_lines(text) {
     for piece in shown_lines(line) {
       words = content(piece)
-      if not words.is_empty() { found.push(Line { number: at + 1, text: words }) }
+      if not words.is_empty() { found.push(Line { number: at + 1, content: words }) }
     }
   }
 
@@ -51,22 +64,18 @@ fn content(line: Str) -> Text {
   printf.replace_control_chars(shown)
 }
 
-// A comment runs to the end of its line, from a # that's first on the line or alone as a word.
+// A comment runs to the end of its line. It's cut from the line as typed, so that the names before
+// it keep their joiners.
 fn without_comment(line: Str) -> Str {
-  (start, some(_)) = line.cut('#') else return line
-  shown = words_without(line, unicode.is_default_ignorable)
-  is_comment = shown.starts_with("#") or shown.words().first_where(word => word.has('#')) == "#"
-  if is_comment { start } else { line }
+  (before_hash, some(_)) = line.cut('#') else return line
+  if first_hash_starts_comment(line) { before_hash } else { line }
 }
 
-// Any other # may have been meant as a comment or as part of a name, so it's taken as neither.
-pub fn refuse_stray_hash(text: Str) {
-  if text.has('#') {
-    fail mistake(
-      "a name or an entry can't have a # in it. "
-        + "To start a comment, put # first on its line, or leave a space on each side of it"
-    )
-  }
+// It does if it's first on the line or alone as a word. That goes by how the line looks, since the
+// typist can't see an invisible character beside the #.
+fn first_hash_starts_comment(line: Str) -> Bool {
+  shown = words_without(line, unicode.is_default_ignorable)
+  shown.starts_with("#") or shown.words().first_where(word => word.has('#')) == "#"
 }
 
 // Two names have the same key if they differ only in capitals, spacing or what can't be seen.
@@ -134,16 +143,16 @@ pub fn refuse_any(problems: [Problem]) {
   }
 }
 
-expect lines("\u{feff}a \t b # c\r\n\n # d\re").map(line => (line.number, line.text))
+expect lines("\u{feff}a \t b # c\r\n\n # d\re").map(line => (line.number, line.content))
   == [(1, "a b"), (4, "e")]
 
-expect lines("\u{feff} #a #1\nb # twins #1 and #2\nc #\nd #1 # e").map(line => line.text)
+expect lines("\u{feff} #a #1\nb # twins #1 and #2\nc #\nd #1 # e").map(line => line.content)
   == ["b", "c", "d #1 # e"]
 
 test "a comment ends at any line break that an editor may show" {
   line_break = each("\r", "\u{b}", "\u{c}", "\u{85}", "\u{2028}", "\u{2029}")
   second = if line_break == "\r" { 2 } else { 1 }
-  expect lines("a # b{line_break}c").map(line => (line.number, line.text))
+  expect lines("a # b{line_break}c").map(line => (line.number, line.content))
     == [(1, "a"), (second, "c")]
 }
 
@@ -155,7 +164,7 @@ test "a line's number is its place in the file, however each line ends" (typed: 
     if line == "a" { expected.push((at + 1, line)) }
   }
 
-  expect lines(text).map(line => (line.number, line.text)) == expected
+  expect lines(text).map(line => (line.number, line.content)) == expected
 }
 
 test "two times are a range just if the second is later" (
