@@ -337,7 +337,7 @@ fn Logbook.add_event(edit self, creche: Register, event: Event) {
     }
 
     member = creche.find_member(name)
-    event.verb.check_suits(creche.members[member])
+    event.verb.refuse_wrong_role(creche.members[member])
     @entries[member].push(event.entry)
   }
 }
@@ -383,7 +383,7 @@ fn Verb.action(self, room: Room?) -> Action {
   }
 }
 
-fn Verb.check_suits(self, member: register.Member) {
+fn Verb.refuse_wrong_role(self, member: register.Member) {
   if member.born is none {
     if not @is_for_carers {
       fail mistake("{@name} is for children, and {member.name} is a carer")

@@ -28,7 +28,8 @@ pub type Register {
   // No age has two ratios.
   claim @bands.all_distinct(band => band.under_months)
 
-  // Every line has a colon, so none has been taken for a name.
+  // No name has a colon. So a rule that's typed at the end of a list of names, as in
+  // `carers: Malar, mixed ages: strictest`, is never mistaken for one of them.
   claim every room in @rooms { not room.has(':') }
   claim every member in @members { not member.name.has(':') }
 
@@ -138,7 +139,7 @@ fn Register.set_opening_time(edit self, text: Str) {
 }
 
 fn Register.add_room(edit self, name: Str) {
-  check_has_no_colon(name)
+  refuse_colon(name)
   key = typed.name_key(name)
   if @room_by_key.has(key) { fail mistake("there's already a room called {name}") }
   @room_by_key[key] = @rooms.size
@@ -146,9 +147,10 @@ fn Register.add_room(edit self, name: Str) {
 }
 
 fn Register.add_member(edit self, name: Str, born: time.Date?) {
-  check_has_no_colon(name)
-  check_is_one_person(name)
+  refuse_colon(name)
   key = typed.name_key(name)
+  refuse_only_initials(name, key)
+  refuse_joined_names(name, key)
   if @member_by_key.has(key) {
     fail mistake("there's already someone called {name}, so add an initial to tell them apart")
   }
@@ -157,22 +159,23 @@ fn Register.add_member(edit self, name: Str, born: time.Date?) {
   @members.push(Member { name, born })
 }
 
-fn check_has_no_colon(name: Str) {
+fn refuse_colon(name: Str) {
   if name.has(':') {
     fail mistake("a name can't have a colon in it: does \"{name}\" need a line of its own?")
   }
 }
 
-// Goes by the name's key, so that capitals and invisible characters don't matter.
-fn check_is_one_person(name: Str) {
-  key = typed.name_key(name)
+// This and the next go by the name's key, so that capitals and invisible characters don't matter.
+fn refuse_only_initials(name: Str, key: Str) {
   if key.replace(".", " ").words().all(word => word.size == 1 and word[0].is_letter()) {
     fail mistake(
       "\"{name}\" is only initials: commas separate names, "
         + "so write a name without one, as in M. Perera"
     )
   }
+}
 
+fn refuse_joined_names(name: Str, key: Str) {
   if key.words().any(word => word is "and" | "&") {
     fail mistake(
       "\"{name}\" would count as one person: commas separate names, so leave out \"and\" or \"&\""
