@@ -81,26 +81,31 @@ fn missing_section(today: Day, title: Str, records: [Missing]) -> Text {
 fn missing_text(today: Day, record: Missing) -> Text {
   person = today.people[record.person]
   words = person.words()
-  who = "{person.name} ({today.rooms[record.step.room]})"
-  last = record.step.entry.citation()
-  what: Text = match record.step.gap else panic("a record is only missing at a gap") {
-    :departure => words.departure
-    :step_out => "start of a {words.outing}"
-    :come_back => "return from a {words.outing}"
-    :longer_than(limit) => {
-      end = record.next else panic("an outing with a length has an end")
-      shortest = end.time.earliest - record.step.entry.time.latest
-      verb = if shortest > limit { "is" } else { "may be" }
-      return "{who}: {words.outing} from {last} to {end.citation()} {verb} longer than "
-        + "{limit.with_noun("minute")}. Records may be missing."
-    }
+  problem = match record.step.gap else panic("a record is only missing at a gap") {
+    :departure => unrecorded_text(record, words.departure)
+    :step_out => unrecorded_text(record, "start of a {words.outing}")
+    :come_back => unrecorded_text(record, "return from a {words.outing}")
+    :longer_than(limit) => too_long_text(record, words.outing, limit)
   }
 
-  lack = "{who}: no {what} recorded"
+  "{person.name} ({today.rooms[record.step.room]}): {problem}"
+}
+
+fn unrecorded_text(record: Missing, what: Str) -> Text {
+  last = record.step.entry.citation()
   match record.next {
-    some(next) => "{lack} between {last} and {next.citation()}."
-    none => "{lack} after {last}. May still be there."
+    some(next) => "no {what} recorded between {last} and {next.citation()}."
+    none => "no {what} recorded after {last}. May still be there."
   }
+}
+
+fn too_long_text(record: Missing, outing: Str, limit: clock.Length) -> Text {
+  start = record.step.entry
+  end = record.next else panic("an outing with a length has an end")
+  shortest = end.time.earliest - start.time.latest
+  verb = if shortest > limit { "is" } else { "may be" }
+  "{outing} from {start.citation()} to {end.citation()} {verb} longer than "
+    + "{limit.with_noun("minute")}. Records may be missing."
 }
 
 fn shortfall_section(today: Day, surveys: [cover.Survey], shortfall: Shortfall) -> Text {
@@ -118,7 +123,7 @@ fn shortfall_section(today: Day, surveys: [cover.Survey], shortfall: Shortfall) 
   text + indented_table(["when", "children", "carers", "needed", "spare in another room"], rows)
 }
 
-// The one place that prints spare carers, so it only takes a row that's true in all its minutes.
+// A row calls carers spare, so it's only made from a stretch that's true in all its minutes.
 fn cover_row(today: Day, room: Room, stretch: cover.Stretch) -> List<Text> {
   proved require cover.holds_throughout(today, room, stretch)
 
