@@ -52,14 +52,12 @@ These are the ones that neither SPEC.md nor README.md gives.
 - The minutes in the totals of `--moves` are counted for each room, so a day can have over 1,440.
 
 ### Reading the files
-- A log that shows an unrecorded arrival or move is refused, with the line to mend. For an arrival,
-  the message suggests a range.
 - If a record would have to be missing between two of a person's exact entries in one minute, as
-  with two arrivals, the log is refused. A long visit doesn't imply a missing record in a minute
-  that its two ends share.
+  with two arrivals, the log is refused. But a visit that's too long is flagged and not refused,
+  even if its `feed` and its `fed` share an end minute.
 - Each person gets one refusal: their first overlap if they have any, and otherwise their first
   contradiction.
-- `gone` is refused for someone whose departure is already in the log, or who was already found gone.
+- `gone` is refused for someone who has already left or been found gone.
 - A child who attends and fits no ratio is refused.
 - A longest feeding visit too large to store, over 9 million million million minutes, is refused.
 - No two people in the register may share a name, and no two rooms.
