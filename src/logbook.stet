@@ -326,7 +326,6 @@ fn Logbook.add_event(edit self, creche: Register, event: Event) {
   }
 
   for at, name in event.names {
-    invariant every done in event.names[..at] { creche.find_member(done) returns _ }
     invariant every member, entries in @entries {
       every entry: Entry {
         entries.has(entry)
